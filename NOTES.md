@@ -1,0 +1,16 @@
+# Notes
+
+## Open questions about the spec
+- **Does a piece "touch" a flaw if it only shares an edge or a corner with it?** Taken as yes, so a piece stays at least 1 mm from a flaw. Two pieces may share an edge, which is one cut.
+- **May a piece that needn't follow the grain be turned on a one-way print?** Taken as no, since the print would run sideways on it.
+- **Is a student who is away offered a remnant?** They're offered it when they next sign in, if it's still for sale. They hear nothing of one that came and went meanwhile.
+- **Who counts as a student, and who sells?** Staff enroll each student, and staff record each sale. An offer reserves nothing.
+
+## Rules that must always hold
+1. My layout has every piece of my project, once each, at its full size and on the cloth.
+2. No two of my pieces overlap, and none touches a flaw.
+3. No piece of mine is turned against its grain or a one-way print.
+4. I'm told of a remnant only with a layout on that very remnant, and I'm told of every one for sale on which the broker finds me a layout.
+5. If I was offered a remnant, I hear when it's sold, even if I was away, I've dropped the project or the server has crashed.
+6. A remnant is sold once, and I'm never offered it after I've heard that it's sold.
+7. Only staff publish and sell, and nobody sees or changes my projects without my token.
