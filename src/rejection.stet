@@ -1,0 +1,12 @@
+// Why a request was rejected. The client gets "ERR", the case's name and the explanation.
+pub table Rejection | explanation: Str {
+  unknown           | "there's no such command"
+  arguments         | "that's the wrong number of arguments"
+  bad_name          | "a name is 1 to 40 lower-case letters, digits or hyphens"
+  bad_size          | "a size is WIDTHxLENGTH, in whole millimeters from 1 to 100000"
+  bad_print         | "a print is plain or one-way"
+  bad_flaw          | "a flaw is WIDTHxLENGTH@X,Y and lies on the remnant"
+  exists            | "that name is in use"
+  too_many_flaws    | "that's more flaws than a remnant may have"
+  too_many_remnants | "the stock is full, so sell a remnant first"
+}

@@ -1,0 +1,58 @@
+// Parses a line into a request. README.md describes the protocol.
+import ./geometry { Length, Rect }
+import ./name { Name }
+import ./rejection { Rejection }
+import ./sewing { Cloth }
+import ./stock { Remnant }
+
+const max_flaws = 50
+
+pub type Request = publish(Remnant)
+
+pub fn parse(line: [u8]) -> Request {
+  text = line.utf8() else fail Rejection.unknown
+  words = text.words().list()
+  match words {
+    ["PUBLISH", name, size, print, ..] =>
+      :publish(Remnant { name: parse_name(name), cloth: parse_cloth(size, print, words[4..]) })
+    ["PUBLISH", ..] => fail Rejection.arguments
+    else => fail Rejection.unknown
+  }
+}
+
+fn parse_name(word: Str) -> Name { Name.of(word) else fail Rejection.bad_name }
+
+// Reads "400x450" as a width and a length.
+fn parse_size(word: Str) -> (Length, Length) {
+  [width, length] = word.split('x').list() else fail Rejection.bad_size
+  (parse_length(width), parse_length(length))
+}
+
+fn parse_length(word: Str) -> Length {
+  number = word.parse_digits(10) else fail Rejection.bad_size
+  Length.of(number) else fail Rejection.bad_size
+}
+
+fn parse_cloth(size: Str, print: Str, flaw_words: [Str]) -> Cloth {
+  (width, length) = parse_size(size)
+  is_one_way = match print {
+    "one-way" => true
+    "plain" => false
+    else => fail Rejection.bad_print
+  }
+
+  if flaw_words.size > max_flaws { fail Rejection.too_many_flaws }
+  flaws = flaw_words.map(word => parse_flaw(word, width, length))
+  Cloth { width, length, is_one_way, flaws }
+}
+
+// Reads "20x30@100,250", which is a size and then the position of the top left corner.
+fn parse_flaw(word: Str, cloth_width: Length, cloth_length: Length) -> Rect {
+  [size, corner] = word.split('@').list() else fail Rejection.bad_flaw
+  [x, y] = corner.split(',').list() else fail Rejection.bad_flaw
+  (width, length) = parse_size(size)
+  left = x.parse_digits(10) else fail Rejection.bad_flaw
+  top = y.parse_digits(10) else fail Rejection.bad_flaw
+  if left > cloth_width - width or top > cloth_length - length { fail Rejection.bad_flaw }
+  Rect { left, top, right: left + width, bottom: top + length }
+}

@@ -1,0 +1,28 @@
+test "a remnant has a size, a print and flaws" {
+  flaw = Rect { left: 880, top: 5, right: 900, bottom: 35 }
+  cloth = Cloth { width: 900, length: 1200, is_one_way: true, flaws: [flaw] }
+  expect parse("PUBLISH owls 900x1200 one-way 20x30@880,5")
+    == :publish(Remnant { name: "owls", cloth })
+}
+
+test "a size is two whole numbers in range" {
+  size =
+    each("0x5", "5x0", "-1x5", "100001x5", "5", "5x", "5x5x5", "1.5x5", "99999999999999999999x5")
+  expect parse("PUBLISH linen {size} plain") fails Rejection.bad_size
+}
+
+test "a flaw has to lie on the remnant" {
+  flaw =
+    each("2x2@9,0", "2x2@0,19", "11x1@0,0", "2x2@-1,0", "2x2", "2x2@1", "1x1@9223372036854775807,0")
+  expect parse("PUBLISH linen 10x20 plain {flaw}") fails Rejection.bad_flaw
+}
+
+test "a remnant may have 50 flaws" {
+  _ = parse("PUBLISH linen 9x9 plain{" 1x1@0,0".repeat(50)}")
+  expect parse("PUBLISH linen 9x9 plain{" 1x1@0,0".repeat(51)}") fails Rejection.too_many_flaws
+}
+
+expect parse("PUBLISH Linen 9x9 plain") fails Rejection.bad_name
+expect parse("PUBLISH linen 9x9 oneway") fails Rejection.bad_print
+expect parse("PUBLISH linen 9x9") fails Rejection.arguments
+expect parse([0xff]) fails Rejection.unknown

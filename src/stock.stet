@@ -1,0 +1,39 @@
+// The remnants that are for sale.
+import server/store
+import ./name { Name }
+import ./rejection { Rejection }
+import ./sewing { Cloth }
+
+const max_for_sale = 2_000
+
+// Remnants are numbered from 1 as they're published, and a number is never used again.
+pub type RemnantId = Int
+
+pub data Remnant { name: Name, cloth: Cloth }
+
+pub data RemnantIndexes { name: store.Index<Text> }
+
+pub RemnantIndexes is store.Indexes<RemnantId, Remnant> {
+  fn add_keys(edit self, _id: RemnantId, remnant: Remnant) { @name.add_unique(remnant.name) }
+}
+
+pub type Stock {
+  pub readonly for_sale: store.Table<RemnantId, Remnant, store.InMemory, RemnantIndexes> =
+    store.Table(),
+  pub readonly last_id: RemnantId = 0,
+}
+
+pub Stock is store.Tables
+
+pub fn Stock.new() -> Stock { Stock {} }
+
+// No two remnants for sale have the same name, so staff can safely repeat a request whose reply was
+// lost.
+pub fn Stock.publish(edit self, remnant: Remnant) -> RemnantId {
+  id = @last_id + 1
+  if @for_sale.has_conflict(id, remnant) { fail Rejection.exists }
+  if @for_sale.size() >= max_for_sale { fail Rejection.too_many_remnants }
+  @for_sale.insert(id, remnant)
+  @last_id = id
+  id
+}
