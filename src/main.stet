@@ -1,4 +1,4 @@
-// remnants --listen HOST:PORT [--data DIR]
+// STAFF_TOKENS=NAME:TOKEN,… remnants --listen HOST:PORT [--data DIR]
 //
 // A broker that offers each fabric remnant to the sewing students whose projects fit on it.
 // README.md describes the protocol.
@@ -6,6 +6,7 @@ import cli
 import net
 import system
 import tasks
+import server/config
 import server/listener
 import server/saved_state
 import ./state { database }
@@ -16,13 +17,13 @@ data Options is cli.Cli {
   data: cli.File?,      // the folder that holds what's saved (data by default)
 }
 
-fn serve(address: net.Address) {
+fn serve(address: net.Address, staff_tokens: config.Tokens) {
   has_listened = listener.serve(
     address.host,
     address.port,
     talk.options,
     port => Console.line("listening on {address.line_with_port(port)}"),
-    connection => talk.handle_connection(edit connection),
+    connection => talk.handle_connection(edit connection, staff_tokens),
     talk.send_goodbye,
   )
   if not has_listened { tasks.quit(1) }
@@ -31,8 +32,9 @@ fn serve(address: net.Address) {
 fn main() {
   system.private_file_modes()  // so that this machine's other users can't read what it saves
   options = cli.read<Options>("remnants")
+  staff_tokens = config.tokens_from_env("STAFF_TOKENS")
   folder: Path = options.data?.path() else "data"
   with saved_state.Store = database.open_in(folder) {
-    database.upkeep().run(() => serve(options.listen))
+    database.upkeep().run(() => serve(options.listen, staff_tokens))
   }
 }

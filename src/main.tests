@@ -1,11 +1,24 @@
 // These tests run the real main on a simulated network, disk and clock.
+import tasks
 import server/scenarios { power_loss, set_disk_fault, start, write_bytes }
 
 with scenarios
 
+const staff_token = "a-token-for-the-staff-in-tests"
+
+// Starts the server, and signs in on the connection "staff".
 fn with_server(scene: fn()) {
-  scenarios.run(main, settings: ["--listen", "127.0.0.1:8090"], scene)
+  scenarios.run(
+    main,
+    settings: ["STAFF_TOKENS=meg:{staff_token}", "--listen", "127.0.0.1:8090"],
+    () => {
+      sign_in_staff("staff")
+      scene()
+    },
+  )
 }
+
+fn sign_in_staff(connection: Str) { expect send(connection, "STAFF {staff_token}") == "OK" }
 
 // Sends a request on the named connection, which stays open, and returns the lines that arrive.
 fn send(connection: Str, request: Str) -> Text {
@@ -17,6 +30,7 @@ test "a published remnant survives a power failure, and isn't published twice" {
     expect send("staff", "PUBLISH linen 900x1200 plain") == "OK 1"
     power_loss()
     start([])
+    sign_in_staff("later")
     expect send("later", "PUBLISH linen 900x1200 plain") == "ERR exists that name is in use"
     expect send("later", "PUBLISH owls 900x1200 one-way") == "OK 2"
   })
@@ -41,4 +55,36 @@ test "a line that isn't a command closes the connection, and the lines after it 
 
 test "a line that's too long closes the connection" {
   with_server(() => { expect send("staff", "x".repeat(9_000)) == "BYE too_long" })
+}
+
+test "only staff publish, sell and see the stock" {
+  with_server(() => {
+    for request in ["PUBLISH linen 9x9 plain", "SELL 1", "STOCK"] {
+      expect send("stranger", request) == "ERR staff_only sign in with STAFF to do that"
+    }
+
+    reply = write_bytes("stranger", "STAFF guess\nPING\n", 1s)
+    expect reply.bytes() == "ERR bad_token that token isn't valid\n"
+    expect reply.is_closed()
+  })
+}
+
+test "a sold remnant leaves the stock, and its name can be used again" {
+  with_server(() => {
+    expect send("staff", "PUBLISH linen 900x1200 plain") == "OK 1"
+    expect send("staff", "SELL 2") == "ERR no_remnant no remnant has that number"
+    expect send("staff", "SELL 1") == "OK"
+    expect send("staff", "PUBLISH linen 500x600 one-way 2x3@4,5") == "OK 2"
+    expect send("staff", "STOCK") == "REMNANT 2 linen 500x600 one-way 2x3@4,5\nOK"
+  })
+}
+
+test "when three tills sell a remnant at once, only one succeeds" {
+  with_server(() => {
+    expect send("staff", "PUBLISH linen 9x9 plain") == "OK 1"
+    for till in 0..3 { sign_in_staff("till-{till}") }
+    replies = simulate(only: [], () => tasks.map_index(3, till => send("till-{till}", "SELL 1")))
+    refusal = "ERR sold that remnant has been sold"
+    expect replies.sorted() == [refusal, refusal, "OK"]
+  })
 }

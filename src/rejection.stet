@@ -9,4 +9,14 @@ pub table Rejection | explanation: Str {
   exists            | "that name is in use"
   too_many_flaws    | "that's more flaws than a remnant may have"
   too_many_remnants | "the stock is full, so sell a remnant first"
+  bad_token         | "that token isn't valid"
+  throttled         | "there have been too many wrong tokens, so try again later"
+  signed_in         | "you've already signed in"
+  staff_only        | "sign in with STAFF to do that"
+  no_remnant        | "no remnant has that number"
+  sold              | "that remnant has been sold"
 }
+
+// The client may be speaking another protocol or guessing tokens, so its later lines mustn't be
+// run.
+pub fn Rejection.ends_connection(self) -> Bool { self is :unknown | :bad_token | :throttled }

@@ -3,24 +3,34 @@ import ./geometry { Length, Rect }
 import ./name { Name }
 import ./rejection { Rejection }
 import ./sewing { Cloth }
-import ./stock { Remnant }
+import ./stock { Remnant, RemnantId }
 
 const max_flaws = 50
 
-pub type Request = publish(Remnant)
+pub type Request = ping | sign_in(Credentials) | for_staff(StaffCommand)
+pub type Credentials = staff(token: Text)
+pub type StaffCommand = publish(Remnant) | sell(RemnantId) | list_stock
 
 pub fn parse(line: [u8]) -> Request {
   text = line.utf8() else fail Rejection.unknown
   words = text.words().list()
   match words {
-    ["PUBLISH", name, size, print, ..] =>
-      :publish(Remnant { name: parse_name(name), cloth: parse_cloth(size, print, words[4..]) })
-    ["PUBLISH", ..] => fail Rejection.arguments
+    ["PING"] => :ping
+    ["STAFF", token] => :sign_in(:staff(token))
+    ["PUBLISH", name, size, print, ..] => {
+      remnant = Remnant { name: parse_name(name), cloth: parse_cloth(size, print, words[4..]) }
+      :for_staff(:publish(remnant))
+    }
+    ["SELL", id] => :for_staff(:sell(parse_remnant_id(id)))
+    ["STOCK"] => :for_staff(:list_stock)
+    ["PING" | "STAFF" | "PUBLISH" | "SELL" | "STOCK", ..] => fail Rejection.arguments
     else => fail Rejection.unknown
   }
 }
 
 fn parse_name(word: Str) -> Name { Name.of(word) else fail Rejection.bad_name }
+
+fn parse_remnant_id(word: Str) -> RemnantId { word.parse_digits(10) else fail Rejection.no_remnant }
 
 // Reads "400x450" as a width and a length.
 fn parse_size(word: Str) -> (Length, Length) {

@@ -2,7 +2,7 @@ test "a remnant has a size, a print and flaws" {
   flaw = Rect { left: 880, top: 5, right: 900, bottom: 35 }
   cloth = Cloth { width: 900, length: 1200, is_one_way: true, flaws: [flaw] }
   expect parse("PUBLISH owls 900x1200 one-way 20x30@880,5")
-    == :publish(Remnant { name: "owls", cloth })
+    == :for_staff(:publish(Remnant { name: "owls", cloth }))
 }
 
 test "a size is two whole numbers in range" {

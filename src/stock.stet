@@ -27,13 +27,32 @@ pub Stock is store.Tables
 
 pub fn Stock.new() -> Stock { Stock {} }
 
+pub fn Stock.is_sold(self, id: RemnantId) -> Bool { 1 <= id <= @last_id and not @for_sale.has(id) }
+
 // No two remnants for sale have the same name, so staff can safely repeat a request whose reply was
 // lost.
 pub fn Stock.publish(edit self, remnant: Remnant) -> RemnantId {
+  // What's sold stays sold.
+  claim every other: Int {
+    if (old self).is_sold(other) { @is_sold(other) }
+  }
+
   id = @last_id + 1
   if @for_sale.has_conflict(id, remnant) { fail Rejection.exists }
   if @for_sale.size() >= max_for_sale { fail Rejection.too_many_remnants }
   @for_sale.insert(id, remnant)
   @last_id = id
   id
+}
+
+pub fn Stock.sell(edit self, id: RemnantId) {
+  // A remnant can be sold exactly when it's for sale, and no other remnant is affected.
+  claim succeeds == (old @for_sale).has(id)
+  claim every other: Int {
+    @for_sale.has(other) == (other != id and (old @for_sale).has(other))
+  }
+
+  if @is_sold(id) { fail Rejection.sold }
+  if not @for_sale.has(id) { fail Rejection.no_remnant }
+  @for_sale.remove(id)
 }

@@ -1,11 +1,12 @@
-// Handles one connection. A write gets its reply only once it's on disk.
+// Handles one connection: it reads each line, and sends the reply.
 import error
 import net
+import server/config
 import server/listener
-import server/rules
 import ./rejection { Rejection }
+import ./replies
 import ./requests
-import ./state { database }
+import ./session { Session }
 
 const max_line_size = 8_192
 
@@ -15,44 +16,30 @@ pub const options: listener.Options = listener.Options {
   files_per_connection: 0,
 }
 
-pub fn handle_connection(edit connection: listener.Connection) {
+pub fn handle_connection(edit connection: listener.Connection, staff_tokens: config.Tokens) {
+  var session = Session.stranger
   loop {
     connection.mark_idle()  // A shutdown doesn't wait for a connection that is between requests.
     line = connection.read_line(max_line_size)
-    reply = respond(line) catch e {
+    reply = session.respond(requests.parse(line), connection.socket, staff_tokens) catch e {
       match e {
-        Rejection(reason) => {
-          connection.send("ERR {reason.name} {reason.explanation}\n")
-
-          // The client may be speaking another protocol, so its later lines mustn't be run.
-          if reason is :unknown { return }
-        }
-        error.Error(failure) => {
-          Log.line("can't save a change: {failure}")
-          connection.send(
-            if failure.had_no_effect() {
-              "ERR unavailable nothing was saved, so try again later\n"
-            } else {
-              "ERR unsure that may or may not have been saved\n"
-            }
-          )
-        }
+        Rejection(reason) if reason.ends_connection() =>
+          return connection.send(replies.rejected(reason))
+        Rejection(reason) => replies.rejected(reason)
+        error.Error(failure) => report_failed_save(failure)
       }
-
-      continue
     }
 
     connection.send(reply)
+
+    // Whoever has signed in may stay silent all day. TCP keepalive drops a dead connection.
+    if session is not :stranger { connection.idle_timeout = forever }
   }
 }
 
-fn respond(line: [u8]) -> Text {
-  match requests.parse(line) {
-    :publish(remnant) => {
-      id = database.change(rules.no_caller(), (state, _) => state.stock.publish(remnant))
-      "OK {id}\n"
-    }
-  }
+fn report_failed_save(failure: error.Error) -> Text {
+  Log.line("can't save a change: {failure}")
+  if failure.had_no_effect() { replies.not_saved } else { replies.maybe_saved }
 }
 
 pub fn send_goodbye(socket: net.Conn, reason: listener.EndReason) {

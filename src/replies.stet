@@ -1,0 +1,23 @@
+// Writes the lines that the server sends. Sizes and flaws are written as they are in requests.
+import ./geometry { Rect }
+import ./rejection { Rejection }
+import ./stock { Remnant, RemnantId }
+
+pub const ok = "OK\n"
+pub const not_saved = "ERR unavailable nothing was saved, so try again later\n"
+pub const maybe_saved = "ERR unsure that may or may not have been saved\n"
+
+pub fn rejected(reason: Rejection) -> Text { "ERR {reason.name} {reason.explanation}\n" }
+
+pub fn remnant_line(id: RemnantId, remnant: Remnant) -> Text {
+  "REMNANT {remnant_words(id, remnant)}\n"
+}
+
+fn remnant_words(id: RemnantId, remnant: Remnant) -> Text {
+  cloth = remnant.cloth
+  print = if cloth.is_one_way { "one-way" } else { "plain" }
+  flaws = cloth.flaws.map(flaw => " {rect_word(flaw)}").join("")
+  "{id} {remnant.name} {cloth.width}x{cloth.length} {print}{flaws}"
+}
+
+fn rect_word(rect: Rect) -> Text { "{rect.width()}x{rect.length()}@{rect.left},{rect.top}" }

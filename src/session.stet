@@ -1,0 +1,48 @@
+// Who is at the other end of a connection, and what they may do.
+import net
+import server/auth_throttle
+import server/config
+import ./commands
+import ./rejection { Rejection }
+import ./replies
+import ./requests { Credentials, Request }
+
+pub type Session = stranger | staff
+
+// Returns the reply.
+pub fn Session.respond(
+  edit self,
+  request: Request,
+  socket: net.Conn,
+  staff_tokens: config.Tokens,
+) -> Text {
+  match request {
+    :ping => replies.ok
+    :sign_in(credentials) => {
+      if self is not :stranger { fail Rejection.signed_in }
+      self = sign_in(credentials, socket, staff_tokens)
+      replies.ok
+    }
+    :for_staff(command) => {
+      if self is not :staff { fail Rejection.staff_only }
+      commands.run_for_staff(command)
+    }
+  }
+}
+
+fn sign_in(credentials: Credentials, socket: net.Conn, staff_tokens: config.Tokens) -> Session {
+  match credentials {
+    :staff(token) => {
+      _ = accepted(auth_throttle.verify_token_text(socket, token, staff_tokens))
+      :staff
+    }
+  }
+}
+
+fn accepted<T>(take outcome: auth_throttle.Outcome<T>) -> T {
+  match take outcome {
+    :valid(value) => value
+    :invalid => fail Rejection.bad_token
+    :try_later => fail Rejection.throttled
+  }
+}
