@@ -12,3 +12,14 @@ pub data Rect { left: Position, top: Position, right: Position, bottom: Position
 pub fn Rect.width(self) -> Length { @right - @left }
 
 pub fn Rect.length(self) -> Length { @bottom - @top }
+
+pub fn Rect.area(self) -> Int { @width() * @length() }
+
+pub fn Rect.contains(self, inner: Rect) -> Bool {
+  @left <= inner.left and inner.right <= @right and @top <= inner.top and inner.bottom <= @bottom
+}
+
+// Two rectangles that only share an edge or a corner don't overlap.
+pub fn Rect.overlaps(self, other: Rect) -> Bool {
+  @left < other.right and other.left < @right and @top < other.bottom and other.top < @bottom
+}
