@@ -1,7 +1,7 @@
 // What a layout has to be like. Only claims use these definitions, and they call none of the code
 // that they judge.
 import ./geometry { Rect }
-import ./sewing { Cloth }
+import ./sewing { Cloth, Cut, Piece }
 
 // How far two rectangles run side by side, across the grain and along it. A gap is negative.
 spec fn common_width(a: Rect, b: Rect) -> Int { min(a.right, b.right) - max(a.left, b.left) }
@@ -18,4 +18,34 @@ pub spec fn is_good_cloth(place: Rect, cloth: Cloth) -> Bool {
   place.right <= cloth.width
     and place.bottom <= cloth.length
     and every flaw in cloth.flaws { not touch(place, flaw) }
+}
+
+spec fn is_full_size(cut: Cut) -> Bool {
+  across = cut.place.right - cut.place.left
+  along = cut.place.bottom - cut.place.top
+  if cut.is_turned {
+    across == cut.piece.length and along == cut.piece.width
+  } else {
+    across == cut.piece.width and along == cut.piece.length
+  }
+}
+
+spec fn is_wrongly_turned(cut: Cut, cloth: Cloth) -> Bool {
+  cut.is_turned and (cut.piece.follows_grain or cloth.is_one_way)
+}
+
+pub spec fn is_good_cut(cut: Cut, cloth: Cloth) -> Bool {
+  is_full_size(cut) and not is_wrongly_turned(cut, cloth) and is_good_cloth(cut.place, cloth)
+}
+
+pub spec fn are_apart(cuts: [Cut]) -> Bool {
+  every later in 0..cuts.size {
+    every earlier in 0..later { not share_cloth(cuts[earlier].place, cuts[later].place) }
+  }
+}
+
+pub spec fn is_good_layout(cuts: [Cut], pieces: [Piece], cloth: Cloth) -> Bool {
+  is_permutation(cuts.map(cut => cut.piece), pieces)
+    and are_apart(cuts)
+    and every cut in cuts { is_good_cut(cut, cloth) }
 }

@@ -1,6 +1,13 @@
 // The things that the broker matches.
 import ./geometry { Length, Rect }
+import ./name { Name }
 
 // The width is across the grain, and the length is along it. The top of a one-way print is toward
 // the top edge.
 pub data Cloth { width: Length, length: Length, is_one_way: Bool, flaws: List<Rect> }
+
+// A pattern piece. If it follows the grain, its length has to run along the cloth's.
+pub data Piece { name: Name, width: Length, length: Length, follows_grain: Bool }
+
+// Where to cut a piece. A turn is a quarter turn, so nothing is ever upside down.
+pub data Cut { piece: Piece, place: Rect, is_turned: Bool }
