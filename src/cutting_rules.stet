@@ -49,3 +49,30 @@ pub spec fn is_good_layout(cuts: [Cut], pieces: [Piece], cloth: Cloth) -> Bool {
     and are_apart(cuts)
     and every cut in cuts { is_good_cut(cut, cloth) }
 }
+
+// ## The harm that those rules prevent, said of each point of the cloth
+
+spec fn has_square_at(rect: Rect, x: Int, y: Int) -> Bool {
+  rect.left <= x < rect.right and rect.top <= y < rect.bottom
+}
+
+spec fn has_point(rect: Rect, x: Int, y: Int) -> Bool {
+  rect.left <= x <= rect.right and rect.top <= y <= rect.bottom
+}
+
+pub proof fn no_square_millimeter_is_used_twice(
+  cuts: [Cut],
+  first: Size,
+  second: Size,
+  x: Int,
+  y: Int,
+) {
+  require are_apart(cuts), first < cuts.size, second < cuts.size, first != second
+  claim not (has_square_at(cuts[first].place, x, y) and has_square_at(cuts[second].place, x, y))
+}
+
+pub proof fn the_scissors_stay_on_sound_cloth(cut: Cut, cloth: Cloth, x: Int, y: Int) {
+  require is_good_cut(cut, cloth), has_point(cut.place, x, y)
+  claim 0 <= x <= cloth.width and 0 <= y <= cloth.length
+  claim every flaw in cloth.flaws { not has_point(flaw, x, y) }
+}

@@ -18,6 +18,11 @@ type Turning = when_needed | when_better
 pub fn lay_out(pieces: [Piece], cloth: Cloth) -> List<Cut>? {
   claim if result is some(cuts) { is_good_layout(cuts, pieces, cloth) }
 
+  // A single piece is refused only if there's nowhere at all to cut it.
+  claim if pieces.size == 1 and result is none {
+    every cut: Cut { not (cut.piece == pieces[0] and is_good_cut(cut, cloth)) }
+  }
+
   if pieces.sum(piece => area(piece)) > cloth.width * cloth.length { return none }
 
   space = FreeSpace(cloth)
@@ -76,6 +81,10 @@ fn place_in_order(
       and every cut in cuts { is_good_cut(cut, cloth) }
   }
 
+  claim if pieces.size == 1 and result is none {
+    every cut: Cut { not (cut.piece == pieces[0] and is_good_cut(cut, cloth)) }
+  }
+
   var cuts = List<Cut>()
   for at, piece in pieces {
     invariant cuts.map(cut => cut.piece) == pieces[..at]
@@ -86,6 +95,8 @@ fn place_in_order(
       }
     }
 
+    invariant if at == 0 { space == old space }
+
     cut = try place_piece(piece, cloth, space, fit, turning)
     space.remove(cut.place)
     cuts.push(cut)
@@ -95,6 +106,12 @@ fn place_in_order(
 }
 
 fn place_piece(piece: Piece, cloth: Cloth, space: FreeSpace, fit: Fit, turning: Turning) -> Cut? {
+  claim if result is none {
+    every cut: Cut {
+      not (cut.piece == piece and is_good_cut(cut, cloth) and space.is_free(cut.place))
+    }
+  }
+
   straight = best_spot(space, piece.width, piece.length, fit)
   if may_turn(piece, cloth) and (straight is none or turning is :when_better) {
     if best_spot(space, piece.length, piece.width, fit) is some(turned) and turned.beats(straight) {

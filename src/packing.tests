@@ -1,3 +1,4 @@
+import random
 import ./samples { free, on_grain, one_way, plain, rect_at }
 
 test "pieces may share an edge, and use every millimeter" {
@@ -33,4 +34,33 @@ test "another order is tried when the largest piece first doesn't work" {
 
 test "the largest piece fits the largest cloth" {
   expect lay_out([free(100_000, 100_000)], plain(100_000, 100_000)) is not none
+}
+
+// Cuts a square meter into pieces at random, so they're known to fit on it with nothing to spare.
+fn cut_up_square(edit rng: random.Rng, count: Int) -> List<Piece> {
+  var pieces: List<Piece> = [on_grain(1_000, 1_000)]
+  while pieces.size < count {
+    whole = pieces.remove(pieces.find_max_by(piece => area(piece)) else panic("no pieces"))
+    percent = 20 + rng.below(61)
+    if rng.below(2) == 0 {
+      width = whole.width * percent / 100
+      pieces += [on_grain(width, whole.length), on_grain(whole.width - width, whole.length)]
+    } else {
+      length = whole.length * percent / 100
+      pieces += [on_grain(whole.width, length), on_grain(whole.width, whole.length - length)]
+    }
+  }
+
+  rng.shuffle(edit pieces)
+  pieces.map(piece => if rng.below(3) == 0 { free(piece.length, piece.width) } else { piece })
+}
+
+test "a square that's cut in four is put back together" {
+  var rng = random.new(each(0..100))
+  expect lay_out(cut_up_square(edit rng, 4), plain(1_000, 1_000)) is not none
+}
+
+test "larger projects are laid out when they need three quarters of the cloth" {
+  var rng = random.new(each(0..100))
+  expect lay_out(cut_up_square(edit rng, each(6, 10, 20, 50)), plain(1_150, 1_150)) is not none
 }
