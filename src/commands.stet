@@ -3,6 +3,7 @@
 import server/rules
 import ./replies
 import ./requests { StaffCommand }
+import ./roster
 import ./state { database }
 
 pub fn run_for_staff(command: StaffCommand) -> Text {
@@ -19,6 +20,16 @@ pub fn run_for_staff(command: StaffCommand) -> Text {
       state = database.state()
       lines = state.stock.for_sale.all().map(row => replies.remnant_line(row.key(), row.value()))
       lines.join("") + replies.ok
+    }
+    :enroll(name) => {
+      token = roster.new_token()
+      database.change(rules.no_caller(), (state, _) => state.roster.enroll(name, token))
+      "OK {token}\n"
+    }
+    :reissue(name) => {
+      token = roster.new_token()
+      database.change(rules.no_caller(), (state, _) => state.roster.reissue(name, token))
+      "OK {token}\n"
     }
   }
 }

@@ -25,6 +25,16 @@ fn send(connection: Str, request: Str) -> Text {
   write_bytes(connection, "{request}\n", 10s).bytes().utf8_lossy().trim_end()
 }
 
+// Returns the token in a reply to ENROLL or REISSUE.
+fn token_in(reply: Str) -> Text { reply.strip_prefix("OK ") else panic("there's no token") }
+
+// Enrolls a student, signs in on a connection with their name, and returns the line that does so.
+fn enroll(name: Str) -> Text {
+  sign_in = "STUDENT {name} {token_in(send("staff", "ENROLL {name}"))}"
+  expect send(name, sign_in) == "OK"
+  sign_in
+}
+
 test "a published remnant survives a power failure, and isn't published twice" {
   with_server(() => {
     expect send("staff", "PUBLISH linen 900x1200 plain") == "OK 1"
@@ -57,10 +67,13 @@ test "a line that's too long closes the connection" {
   with_server(() => { expect send("staff", "x".repeat(9_000)) == "BYE too_long" })
 }
 
-test "only staff publish, sell and see the stock" {
+test "only staff publish, sell, give out tokens and see the stock" {
   with_server(() => {
-    for request in ["PUBLISH linen 9x9 plain", "SELL 1", "STOCK"] {
-      expect send("stranger", request) == "ERR staff_only sign in with STAFF to do that"
+    _ = enroll("ann")
+    for request in ["PUBLISH linen 9x9 plain", "SELL 1", "STOCK", "ENROLL bo", "REISSUE ann"] {
+      for client in ["stranger", "ann"] {
+        expect send(client, request) == "ERR staff_only sign in with STAFF to do that"
+      }
     }
 
     reply = write_bytes("stranger", "STAFF guess\nPING\n", 1s)
@@ -86,5 +99,26 @@ test "when three tills sell a remnant at once, only one succeeds" {
     replies = simulate(only: [], () => tasks.map_index(3, till => send("till-{till}", "SELL 1")))
     refusal = "ERR sold that remnant has been sold"
     expect replies.sorted() == [refusal, refusal, "OK"]
+  })
+}
+
+test "a student signs in only with their own latest token" {
+  with_server(() => {
+    first_sign_in = enroll("ann")
+    _ = enroll("bo")
+    expect send("ann", first_sign_in) == "ERR signed_in you've already signed in"
+    expect send("staff", "ENROLL ann") == "ERR exists that name is in use"
+    expect send("staff", "REISSUE cy") == "ERR no_student no student has that name"
+
+    token = token_in(send("staff", "REISSUE ann"))
+    expect send("phone", "STUDENT ann {token}") == "OK"
+    for at, attempt in [
+      first_sign_in,
+      "STUDENT bo {token}",
+      "STUDENT cy {token}",
+      "STAFF {token}",
+    ] {
+      expect send("attempt-{at}", attempt) == "ERR bad_token that token isn't valid"
+    }
   })
 }

@@ -13,6 +13,7 @@ pub table Rejection | explanation: Str {
   throttled         | "there have been too many wrong tokens, so try again later"
   signed_in         | "you've already signed in"
   staff_only        | "sign in with STAFF to do that"
+  no_student        | "no student has that name"
   no_remnant        | "no remnant has that number"
   sold              | "that remnant has been sold"
 }

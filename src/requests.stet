@@ -8,8 +8,14 @@ import ./stock { Remnant, RemnantId }
 const max_flaws = 50
 
 pub type Request = ping | sign_in(Credentials) | for_staff(StaffCommand)
-pub type Credentials = staff(token: Text)
-pub type StaffCommand = publish(Remnant) | sell(RemnantId) | list_stock
+pub type Credentials = staff(token: Text) | student(name: Name, token: Text)
+
+pub type StaffCommand =
+  | publish(Remnant)
+  | sell(RemnantId)
+  | list_stock
+  | enroll(Name)
+  | reissue(Name)
 
 pub fn parse(line: [u8]) -> Request {
   text = line.utf8() else fail Rejection.unknown
@@ -17,15 +23,22 @@ pub fn parse(line: [u8]) -> Request {
   match words {
     ["PING"] => :ping
     ["STAFF", token] => :sign_in(:staff(token))
+    ["STUDENT", name, token] => :sign_in(:student(parse_name(name), token))
     ["PUBLISH", name, size, print, ..] => {
       remnant = Remnant { name: parse_name(name), cloth: parse_cloth(size, print, words[4..]) }
       :for_staff(:publish(remnant))
     }
     ["SELL", id] => :for_staff(:sell(parse_remnant_id(id)))
     ["STOCK"] => :for_staff(:list_stock)
-    ["PING" | "STAFF" | "PUBLISH" | "SELL" | "STOCK", ..] => fail Rejection.arguments
+    ["ENROLL", name] => :for_staff(:enroll(parse_name(name)))
+    ["REISSUE", name] => :for_staff(:reissue(parse_name(name)))
+    [word, ..] if is_command(word) => fail Rejection.arguments
     else => fail Rejection.unknown
   }
+}
+
+fn is_command(word: Str) -> Bool {
+  word is "PING" | "STAFF" | "STUDENT" | "PUBLISH" | "SELL" | "STOCK" | "ENROLL" | "REISSUE"
 }
 
 fn parse_name(word: Str) -> Name { Name.of(word) else fail Rejection.bad_name }

@@ -6,8 +6,10 @@ import ./commands
 import ./rejection { Rejection }
 import ./replies
 import ./requests { Credentials, Request }
+import ./roster { Pass }
+import ./state { database }
 
-pub type Session = stranger | staff
+pub type Session = stranger | staff | student(Pass)
 
 // Returns the reply.
 pub fn Session.respond(
@@ -32,17 +34,16 @@ pub fn Session.respond(
 
 fn sign_in(credentials: Credentials, socket: net.Conn, staff_tokens: config.Tokens) -> Session {
   match credentials {
-    :staff(token) => {
-      _ = accepted(auth_throttle.verify_token_text(socket, token, staff_tokens))
-      :staff
+    :staff(token) => match auth_throttle.verify_token_text(socket, token, staff_tokens) {
+      :valid(_) => :staff
+      :invalid => fail Rejection.bad_token
+      :try_later => fail Rejection.throttled
     }
-  }
-}
-
-fn accepted<T>(take outcome: auth_throttle.Outcome<T>) -> T {
-  match take outcome {
-    :valid(value) => value
-    :invalid => fail Rejection.bad_token
-    :try_later => fail Rejection.throttled
+    :student(name, token) => {
+      // A student's token is always 16 random bytes, so guesses needn't be slowed.
+      pass = Pass(name, token)
+      _ = database.state().roster.admit(pass)
+      :student(pass)
+    }
   }
 }

@@ -1,9 +1,10 @@
 // The stored data, and the rules that every change to it has to follow.
 import server/saved_state
 import server/store
+import ./roster { Roster }
 import ./stock { Stock }
 
-pub data State { stock: Stock = Stock() }
+pub data State { stock: Stock = Stock(), roster: Roster = Roster() }
 
 pub State is store.Tables
 
