@@ -1,9 +1,10 @@
 // Carries out the commands of a client who has signed in. A write gets its reply only once it's on
 // disk.
 import server/rules
+import ./projects { Project }
 import ./replies
-import ./requests { StaffCommand }
-import ./roster
+import ./requests { StaffCommand, StudentCommand }
+import ./roster { Pass }
 import ./state { database }
 
 pub fn run_for_staff(command: StaffCommand) -> Text {
@@ -30,6 +31,32 @@ pub fn run_for_staff(command: StaffCommand) -> Text {
       token = roster.new_token()
       database.change(rules.no_caller(), (state, _) => state.roster.reissue(name, token))
       "OK {token}\n"
+    }
+  }
+}
+
+pub fn run_for_student(pass: Pass, command: StudentCommand) -> Text {
+  match command {
+    :subscribe(name, pieces) => {
+      database.change(rules.no_caller(), (state, tx) => {
+        project = Project { id: tx.new_id(), pieces }
+        state.projects.subscribe(state.roster.admit(pass), name, project)
+      })
+
+      replies.ok
+    }
+    :unsubscribe(name) => {
+      database.change(rules.no_caller(), (state, _) => {
+        state.projects.unsubscribe(state.roster.admit(pass), name)
+      })
+
+      replies.ok
+    }
+    :list_projects => {
+      state = database.state()
+      owned = state.projects.owned_by(state.roster.admit(pass))
+      owned.map(((name, project)) => replies.project_line(name, project.pieces)).join("")
+        + replies.ok
     }
   }
 }

@@ -122,3 +122,30 @@ test "a student signs in only with their own latest token" {
     }
   })
 }
+
+test "a student's projects are their own" {
+  with_server(() => {
+    for name in ["ann", "anna"] { _ = enroll(name) }
+    expect send("anna", "SUBSCRIBE tote body:40x45:grain strap:8x60:free") == "OK"
+    expect send("anna", "SUBSCRIBE tote body:1x1:free") == "ERR exists that name is in use"
+
+    expect send("stranger", "PROJECTS") == "ERR students_only sign in with STUDENT to do that"
+    expect send("ann", "PROJECTS") == "OK"
+    expect send("ann", "UNSUBSCRIBE tote") == "ERR no_project you have no project with that name"
+
+    expect send("anna", "PROJECTS") == "PROJECT tote body:40x45:grain strap:8x60:free\nOK"
+    expect send("anna", "UNSUBSCRIBE tote") == "OK"
+    expect send("anna", "PROJECTS") == "OK"
+  })
+}
+
+test "a student may have 20 projects" {
+  with_server(() => {
+    _ = enroll("ann")
+    for number in 1..=20 {
+      expect send("ann", "SUBSCRIBE mat-{number} top:9x9:free") == "OK"
+    }
+
+    expect send("ann", "SUBSCRIBE mat-21 top:9x9:free").starts_with("ERR too_many_projects ")
+  })
+}

@@ -6,13 +6,18 @@ pub table Rejection | explanation: Str {
   bad_size          | "a size is WIDTHxLENGTH, in whole millimeters from 1 to 100000"
   bad_print         | "a print is plain or one-way"
   bad_flaw          | "a flaw is WIDTHxLENGTH@X,Y and lies on the remnant"
+  bad_piece         | "a piece is NAME:WIDTHxLENGTH:grain or NAME:WIDTHxLENGTH:free"
   exists            | "that name is in use"
   too_many_flaws    | "that's more flaws than a remnant may have"
   too_many_remnants | "the stock is full, so sell a remnant first"
+  too_many_pieces   | "that's more pieces than a project may have"
+  too_many_projects | "you have all the projects that you may, so unsubscribe one first"
   bad_token         | "that token isn't valid"
   throttled         | "there have been too many wrong tokens, so try again later"
   signed_in         | "you've already signed in"
   staff_only        | "sign in with STAFF to do that"
+  students_only     | "sign in with STUDENT to do that"
+  no_project        | "you have no project with that name"
   no_student        | "no student has that name"
   no_remnant        | "no remnant has that number"
   sold              | "that remnant has been sold"

@@ -1,6 +1,8 @@
-// Writes the lines that the server sends. Sizes and flaws are written as they are in requests.
+// Writes the lines that the server sends. Remnants and pieces are written as they are in requests.
 import ./geometry { Rect }
+import ./name { Name }
 import ./rejection { Rejection }
+import ./sewing { Piece }
 import ./stock { Remnant, RemnantId }
 
 pub const ok = "OK\n"
@@ -11,6 +13,15 @@ pub fn rejected(reason: Rejection) -> Text { "ERR {reason.name} {reason.explanat
 
 pub fn remnant_line(id: RemnantId, remnant: Remnant) -> Text {
   "REMNANT {remnant_words(id, remnant)}\n"
+}
+
+pub fn project_line(name: Name, pieces: [Piece]) -> Text {
+  "PROJECT {name} {pieces.map(piece => piece_word(piece)).join(" ")}\n"
+}
+
+fn piece_word(piece: Piece) -> Text {
+  grain = if piece.follows_grain { "grain" } else { "free" }
+  "{piece.name}:{piece.width}x{piece.length}:{grain}"
 }
 
 fn remnant_words(id: RemnantId, remnant: Remnant) -> Text {

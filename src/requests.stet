@@ -2,12 +2,18 @@
 import ./geometry { Length, Rect }
 import ./name { Name }
 import ./rejection { Rejection }
-import ./sewing { Cloth }
+import ./sewing { Cloth, Piece }
 import ./stock { Remnant, RemnantId }
 
 const max_flaws = 50
+const max_pieces = 100
 
-pub type Request = ping | sign_in(Credentials) | for_staff(StaffCommand)
+pub type Request =
+  | ping
+  | sign_in(Credentials)
+  | for_staff(StaffCommand)
+  | for_student(StudentCommand)
+
 pub type Credentials = staff(token: Text) | student(name: Name, token: Text)
 
 pub type StaffCommand =
@@ -16,6 +22,11 @@ pub type StaffCommand =
   | list_stock
   | enroll(Name)
   | reissue(Name)
+
+pub type StudentCommand =
+  | subscribe(project: Name, pieces: List<Piece>)
+  | unsubscribe(project: Name)
+  | list_projects
 
 pub fn parse(line: [u8]) -> Request {
   text = line.utf8() else fail Rejection.unknown
@@ -32,6 +43,10 @@ pub fn parse(line: [u8]) -> Request {
     ["STOCK"] => :for_staff(:list_stock)
     ["ENROLL", name] => :for_staff(:enroll(parse_name(name)))
     ["REISSUE", name] => :for_staff(:reissue(parse_name(name)))
+    ["SUBSCRIBE", name, _, ..] =>
+      :for_student(:subscribe(parse_name(name), parse_pieces(words[2..])))
+    ["UNSUBSCRIBE", name] => :for_student(:unsubscribe(parse_name(name)))
+    ["PROJECTS"] => :for_student(:list_projects)
     [word, ..] if is_command(word) => fail Rejection.arguments
     else => fail Rejection.unknown
   }
@@ -39,6 +54,7 @@ pub fn parse(line: [u8]) -> Request {
 
 fn is_command(word: Str) -> Bool {
   word is "PING" | "STAFF" | "STUDENT" | "PUBLISH" | "SELL" | "STOCK" | "ENROLL" | "REISSUE"
+    | "SUBSCRIBE" | "UNSUBSCRIBE" | "PROJECTS"
 }
 
 fn parse_name(word: Str) -> Name { Name.of(word) else fail Rejection.bad_name }
@@ -78,4 +94,22 @@ fn parse_flaw(word: Str, cloth_width: Length, cloth_length: Length) -> Rect {
   top = y.parse_digits(10) else fail Rejection.bad_flaw
   if left > cloth_width - width or top > cloth_length - length { fail Rejection.bad_flaw }
   Rect { left, top, right: left + width, bottom: top + length }
+}
+
+fn parse_pieces(words: [Str]) -> List<Piece> {
+  if words.size > max_pieces { fail Rejection.too_many_pieces }
+  words.map(word => parse_piece(word))
+}
+
+// Reads "strap:80x600:free". There's no default for the grain, since a wrong guess spoils a piece.
+fn parse_piece(word: Str) -> Piece {
+  [name, size, grain] = word.split(':').list() else fail Rejection.bad_piece
+  (width, length) = parse_size(size)
+  follows_grain = match grain {
+    "grain" => true
+    "free" => false
+    else => fail Rejection.bad_piece
+  }
+
+  Piece { name: parse_name(name), width, length, follows_grain }
 }

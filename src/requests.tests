@@ -22,6 +22,23 @@ test "a remnant may have 50 flaws" {
   expect parse("PUBLISH linen 9x9 plain{" 1x1@0,0".repeat(51)}") fails Rejection.too_many_flaws
 }
 
+test "a project lists its pieces, and says of each whether it follows the grain" {
+  pieces: List<Piece> = [
+    Piece { name: "body", width: 400, length: 450, follows_grain: true },
+    Piece { name: "strap", width: 80, length: 600, follows_grain: false },
+  ]
+  expect parse("SUBSCRIBE tote body:400x450:grain strap:80x600:free")
+    == :for_student(:subscribe("tote", pieces))
+  expect parse("SUBSCRIBE tote body:400x450") fails Rejection.bad_piece
+  expect parse("SUBSCRIBE tote body:400x450:bias") fails Rejection.bad_piece
+}
+
+test "a project has 1 to 100 pieces" {
+  expect parse("SUBSCRIBE quilt") fails Rejection.arguments
+  _ = parse("SUBSCRIBE quilt{" patch:9x9:free".repeat(100)}")
+  expect parse("SUBSCRIBE quilt{" patch:9x9:free".repeat(101)}") fails Rejection.too_many_pieces
+}
+
 expect parse("PUBLISH Linen 9x9 plain") fails Rejection.bad_name
 expect parse("PUBLISH linen 9x9 oneway") fails Rejection.bad_print
 expect parse("PUBLISH linen 9x9") fails Rejection.arguments

@@ -29,6 +29,10 @@ pub fn Session.respond(
       if self is not :staff { fail Rejection.staff_only }
       commands.run_for_staff(command)
     }
+    :for_student(command) => {
+      :student(pass) = self else fail Rejection.students_only
+      commands.run_for_student(pass, command)
+    }
   }
 }
 

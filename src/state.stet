@@ -1,10 +1,15 @@
 // The stored data, and the rules that every change to it has to follow.
 import server/saved_state
 import server/store
+import ./projects { Projects }
 import ./roster { Roster }
 import ./stock { Stock }
 
-pub data State { stock: Stock = Stock(), roster: Roster = Roster() }
+pub data State {
+  stock: Stock = Stock(),
+  roster: Roster = Roster(),
+  projects: Projects = Projects(),
+}
 
 pub State is store.Tables
 

@@ -1,0 +1,36 @@
+// The projects that students want cloth for.
+import server/store
+import ./name { Name }
+import ./rejection { Rejection }
+import ./roster { Student }
+import ./sewing { Piece }
+
+const max_per_student = 20
+
+// This tells a project from an earlier one that had the same name.
+pub type ProjectId = Text
+
+pub data Project { id: ProjectId, pieces: List<Piece> }
+
+// The key is the student's name, and then the project's.
+pub type Projects { rows: store.Table<(Name, Name), Project> = store.Table() }
+
+pub Projects is store.Tables
+
+pub fn Projects.new() -> Projects { Projects {} }
+
+pub fn Projects.subscribe(edit self, student: Student, name: Name, project: Project) {
+  if @rows.has((student.name, name)) { fail Rejection.exists }
+  if @rows.count_under(student.name) >= max_per_student { fail Rejection.too_many_projects }
+  @rows.insert((student.name, name), project)
+}
+
+pub fn Projects.unsubscribe(edit self, student: Student, name: Name) {
+  if not @rows.has((student.name, name)) { fail Rejection.no_project }
+  @rows.remove((student.name, name))
+}
+
+// Returns each project with its name, in order of name.
+pub fn Projects.owned_by(self, student: Student) -> List<(Name, Project)> {
+  @rows.all().under(student.name).map(row => (row.key().1, row.value()))
+}
