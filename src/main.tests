@@ -1,6 +1,8 @@
 // These tests run the real main on a simulated network, disk and clock.
 import tasks
-import server/scenarios { power_loss, set_disk_fault, start, write_bytes }
+import server/scenarios {
+  checkpoint, close, power_loss, send_sigterm, set_disk_fault, start, wait, write_bytes,
+}
 
 with scenarios
 
@@ -23,6 +25,10 @@ fn sign_in_staff(connection: Str) { expect send(connection, "STAFF {staff_token}
 // Sends a request on the named connection, which stays open, and returns the lines that arrive.
 fn send(connection: Str, request: Str) -> Text {
   write_bytes(connection, "{request}\n", 10s).bytes().utf8_lossy().trim_end()
+}
+
+fn receive(connection: Str) -> Text {
+  write_bytes(connection, "", 10s).bytes().utf8_lossy().trim_end()
 }
 
 // Returns the token in a reply to ENROLL or REISSUE.
@@ -147,5 +153,99 @@ test "a student may have 20 projects" {
     }
 
     expect send("ann", "SUBSCRIBE mat-21 top:9x9:free").starts_with("ERR too_many_projects ")
+  })
+}
+
+// ## Offers
+
+const subscribe_mat = "SUBSCRIBE mat top:9x9:grain"
+
+fn publish(id: Int) {
+  expect send("staff", "PUBLISH linen-{id} 9x9 plain") == "OK {id}"
+}
+
+fn mat_offer(id: Int) -> Text {
+  "OFFER mat {id} linen-{id} 9x9 plain\nCUT top 9x9@0,0 straight\nEND"
+}
+
+test "a remnant is announced only to the students whose pieces fit on it" {
+  with_server(() => {
+    for name in ["ann", "bo", "cy"] { _ = enroll(name) }
+    expect send("ann", "SUBSCRIBE belt band:100x800:free") == "OK"
+    expect send("bo", "SUBSCRIBE tie blade:100x800:grain") == "OK"
+    expect send("cy", "SUBSCRIBE runner top:900x200:grain") == "OK"
+
+    expect send("staff", "PUBLISH linen 900x200 plain 10x10@400,20") == "OK 1"
+    expect receive("ann")
+      == "OFFER belt 1 linen 900x200 plain 10x10@400,20\nCUT band 800x100@0,31 turned\nEND"
+    expect receive("bo") == "" and receive("cy") == ""
+
+    expect send("staff", "PUBLISH owls 900x200 one-way") == "OK 2"
+    expect receive("cy") == "OFFER runner 2 owls 900x200 one-way\nCUT top 900x200@0,0 straight\nEND"
+    expect receive("ann") == "" and receive("bo") == ""
+  })
+}
+
+test "a new project is tried on all that's for sale, before the next request is answered" {
+  with_server(() => {
+    for id in 1..=40 { publish(id) }
+    expect send("staff", "SELL 1") == "OK"
+    _ = enroll("ann")
+    offers = List.filled_by(39, at => mat_offer(at + 2)).join("\n")
+    expect send("ann", "{subscribe_mat}\nPING") == "OK\n{offers}\nOK"
+  })
+}
+
+test "a student who comes back is offered what's still for sale" {
+  with_server(() => {
+    sign_in = enroll("ann")
+    expect send("ann", subscribe_mat) == "OK"
+    close("ann")
+    wait(1s)
+    for id in 1..=2 { publish(id) }
+    expect send("staff", "SELL 1") == "OK"
+    expect send("ann", sign_in) == "OK\n{mat_offer(2)}"
+  })
+}
+
+test "each of a student's connections follows the changes to their projects" {
+  with_server(() => {
+    expect send("phone", enroll("ann")) == "OK"
+    publish(1)
+    expect send("ann", "SUBSCRIBE mat top:10x10:grain") == "OK"
+    expect send("ann", "UNSUBSCRIBE mat\n{subscribe_mat}") == "OK\nOK\n{mat_offer(1)}"
+    expect receive("phone") == mat_offer(1)
+
+    expect send("ann", "UNSUBSCRIBE mat") == "OK"
+    publish(2)
+    expect receive("ann") == "" and receive("phone") == ""
+  })
+}
+
+test "a new token ends the connections that used the old one" {
+  with_server(() => {
+    _ = enroll("ann")
+    _ = send("staff", "REISSUE ann")
+    reply = write_bytes("ann", "", 1s)
+    expect reply.bytes() == "BYE bad_token\n"
+    expect reply.is_closed()
+  })
+}
+
+test "a student may listen for hours, and doesn't delay a shutdown" {
+  with_server(() => {
+    _ = enroll("ann")
+    expect send("ann", subscribe_mat) == "OK"
+    expect send("stranger", "PING") == "OK"
+    wait(5h, jumps: 10)
+    expect receive("stranger") == "BYE idle"
+    publish(1)
+    expect receive("ann") == mat_offer(1)
+
+    since = checkpoint()
+    send_sigterm()
+    expect since.exit_codes() == [0]
+    expect checkpoint().at - since.at < 1_000
+    expect receive("ann") == "BYE stopping"
   })
 }

@@ -1,6 +1,7 @@
 // Writes the lines that the server sends. Remnants and pieces are written as they are in requests.
 import ./geometry { Rect }
 import ./name { Name }
+import ./offer { Offer }
 import ./rejection { Rejection }
 import ./sewing { Piece }
 import ./stock { Remnant, RemnantId }
@@ -17,6 +18,16 @@ pub fn remnant_line(id: RemnantId, remnant: Remnant) -> Text {
 
 pub fn project_line(name: Name, pieces: [Piece]) -> Text {
   "PROJECT {name} {pieces.map(piece => piece_word(piece)).join(" ")}\n"
+}
+
+pub fn offer_lines(offer: Offer) -> Text {
+  var lines = "OFFER {offer.project_name} {remnant_words(offer.remnant_id, offer.remnant)}\n"
+  for cut in offer.cuts {
+    direction = if cut.is_turned { "turned" } else { "straight" }
+    lines.add("CUT {cut.piece.name} {rect_word(cut.place)} {direction}\n")
+  }
+
+  lines + "END\n"
 }
 
 fn piece_word(piece: Piece) -> Text {

@@ -3,13 +3,14 @@ import net
 import server/auth_throttle
 import server/config
 import ./commands
+import ./feed { Feed }
 import ./rejection { Rejection }
 import ./replies
 import ./requests { Credentials, Request }
 import ./roster { Pass }
 import ./state { database }
 
-pub type Session = stranger | staff | student(Pass)
+pub type Session = stranger | staff | student(Feed)
 
 // Returns the reply.
 pub fn Session.respond(
@@ -30,8 +31,8 @@ pub fn Session.respond(
       commands.run_for_staff(command)
     }
     :for_student(command) => {
-      :student(pass) = self else fail Rejection.students_only
-      commands.run_for_student(pass, command)
+      :student(feed) = self else fail Rejection.students_only
+      commands.run_for_student(feed.pass, command)
     }
   }
 }
@@ -47,7 +48,7 @@ fn sign_in(credentials: Credentials, socket: net.Conn, staff_tokens: config.Toke
       // A student's token is always 16 random bytes, so guesses needn't be slowed.
       pass = Pass(name, token)
       _ = database.state().roster.admit(pass)
-      :student(pass)
+      :student(Feed(pass))
     }
   }
 }

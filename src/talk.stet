@@ -3,6 +3,7 @@ import error
 import net
 import server/config
 import server/listener
+import ./delivery
 import ./rejection { Rejection }
 import ./replies
 import ./requests
@@ -14,13 +15,16 @@ pub const options: listener.Options = listener.Options {
   request_read_timeout: 30s,
   shutdown_timeout: 4s,
   files_per_connection: 0,
+  memory_per_connection: 1 << 20,  // A search for the largest project holds most of this.
 }
 
 pub fn handle_connection(edit connection: listener.Connection, staff_tokens: config.Tokens) {
   var session = Session.stranger
   loop {
-    connection.mark_idle()  // A shutdown doesn't wait for a connection that is between requests.
-    line = connection.read_line(max_line_size)
+    line = read_request(edit connection, edit session) catch Rejection(reason) {
+      return connection.send("BYE {reason.name}\n")
+    }
+
     reply = session.respond(requests.parse(line), connection.socket, staff_tokens) catch e {
       match e {
         Rejection(reason) if reason.ends_connection() =>
@@ -35,6 +39,15 @@ pub fn handle_connection(edit connection: listener.Connection, staff_tokens: con
     // Whoever has signed in may stay silent all day. TCP keepalive drops a dead connection.
     if session is not :stranger { connection.idle_timeout = forever }
   }
+}
+
+fn read_request(edit connection: listener.Connection, edit session: Session) -> List<u8> {
+  if edit session is :student(feed) {
+    return delivery.send_news_until_request(edit connection, edit feed, max_line_size)
+  }
+
+  connection.mark_idle()  // A shutdown doesn't wait for a connection that is between requests.
+  connection.read_line(max_line_size)
 }
 
 fn report_failed_save(failure: error.Error) -> Text {
