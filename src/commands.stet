@@ -52,6 +52,13 @@ pub fn run_for_student(pass: Pass, command: StudentCommand) -> Text {
 
       replies.ok
     }
+    :acknowledge_sale(id) => {
+      database.change(rules.no_caller(), (state, _) => {
+        state.offers.acknowledge_sale(state.roster.admit(pass), id, state.stock)
+      })
+
+      replies.ok
+    }
     :list_projects => {
       state = database.state()
       owned = state.projects.owned_by(state.roster.admit(pass))

@@ -1,9 +1,17 @@
 // Sends a student their news between requests.
 import cores
+import error
+import tasks
 import server/listener { Connection, EndReason }
+import server/rules
 import ./feed { Feed, Search }
 import ./replies
+import ./roster { Pass }
 import ./state { database }
+import ./stock { RemnantId }
+
+const retry_delay = 5s
+const never_woken = tasks.Notify.new()
 
 // Sends all the news that's due, and any that comes up, until the student sends a line.
 pub fn send_news_until_request(
@@ -12,7 +20,17 @@ pub fn send_news_until_request(
   max_line_size: Int,
 ) -> List<u8> {
   loop {
-    send_news(edit connection, edit feed)
+    send_news(edit connection, edit feed) catch error.Error(failure) {
+      // The offers have to wait, but requests are still answered and sales announced.
+      Log.line("can't record an offer: {failure}")
+      connection.mark_idle()
+      if connection.wait_for_input_or(never_woken, retry_delay, () => false) is not :input {
+        continue
+      }
+
+      return connection.read_line(max_line_size)
+    }
+
     news = database.watch(state => feed.has_news(state)) catch _ { fail EndReason.aborted }
     connection.mark_idle()
     return connection.read_line_or(max_line_size, news.key, () => news.is_due()) else continue
@@ -21,14 +39,38 @@ pub fn send_news_until_request(
 
 fn send_news(edit connection: Connection, edit feed: Feed) {
   loop {
+    if feed.is_behind_on_sales(database.state()) {
+      for id in feed.take_sales(database.state()) { connection.send(replies.sold_line(id)) }
+    }
+
     search = feed.next_search(database.state()) else return
-    send_offers(edit connection, search)
+    send_offers(edit connection, edit feed, search)
     feed.finish(search, database.state())
   }
 }
 
-fn send_offers(edit connection: Connection, search: Search) {
+fn send_offers(edit connection: Connection, edit feed: Feed, search: Search) {
+  // An offer is saved first, or a crash could leave a student with one that the server has
+  // forgotten.
+  claim before replies.offer_lines(sent) {
+    any record_offers(_, _) returned saved { saved.has(sent.remnant_id) }
+  }
+
   connection.flush()
-  offers = cores.compute(() => search.run()) else fail EndReason.aborted
-  for offer in offers { connection.send(replies.offer_lines(offer)) }
+  found = cores.compute(() => search.run()) else fail EndReason.aborted
+  if found.is_empty() { return }
+
+  recorded = record_offers(feed.pass, found.map(offer => offer.remnant_id))
+  for offer in found {
+    if not recorded.has(offer.remnant_id) { continue }
+    feed.mark_shown(offer.remnant_id)
+    connection.send(replies.offer_lines(offer))
+  }
+}
+
+// Returns the remnants that are still for sale, once the offers of those are on disk.
+fn record_offers(pass: Pass, ids: List<RemnantId>) -> List<RemnantId> {
+  database.change(rules.no_caller(), (state, _) => {
+    state.offers.record(state.roster.admit(pass), ids, state.stock)
+  })
 }

@@ -15,9 +15,26 @@ pub type Feed {
 
   // The last remnant that each project was tried on.
   searched_through: Map<ProjectId, RemnantId> = Map(),
+
+  // The remnants that this connection was offered, until it hears of their sale. The offer book
+  // isn't enough, since the student may acknowledge a sale on a quicker connection.
+  shown: Set<RemnantId> = Set(),
+
+  // The sales that this connection has heard of, and that may not be acknowledged yet.
+  announced: Set<RemnantId> = Set(),
+
+  // The stock's count of sales, as of the last call to `take_sales`.
+  sale_count: Int = 0,
 }
 
 pub fn Feed.new(pass: Pass) -> Feed { Feed { pass } }
+
+// It's news too that the student's token has been replaced.
+pub fn Feed.has_news(self, state: State) -> Bool {
+  @is_behind_on_sales(state) or ((@next_search(state) is not none) catch _ { true })
+}
+
+// ## Offers
 
 // A project, and the next remnants to try it on.
 pub type Search { project_name: Name, project: Project, remnants: List<(RemnantId, Remnant)> }
@@ -47,7 +64,38 @@ pub fn Feed.finish(edit self, search: Search, state: State) {
   @searched_through.retain((id, _) => owned.any(((_, project)) => project.id == id))
 }
 
-// It's news too that the student's token has been replaced.
-pub fn Feed.has_news(self, state: State) -> Bool {
-  (@next_search(state) is not none) catch _ { true }
+pub fn Feed.mark_shown(edit self, id: RemnantId) { @shown.add(id) }
+
+// ## Sales
+
+pub fn Feed.is_behind_on_sales(self, state: State) -> Bool {
+  @sale_count != state.stock.sale_count()
+}
+
+// Returns the sales to announce.
+pub fn Feed.take_sales(edit self, state: State) -> List<RemnantId> {
+  // They're just the sold remnants that the student was offered, and hasn't heard of here.
+  claim if succeeds {
+    every id: Int {
+      result.has(id)
+        == (state.stock.is_sold(id)
+          and not (old @announced).has(id)
+          and (state.offers.entries.has((@pass.name, id)) or (old @shown).has(id)))
+    }
+  }
+
+  offered = Set.of(state.offers.offered_to(state.roster.admit(@pass))).union(@shown)
+  sold = offered.keys().filter(id => state.stock.is_sold(id))
+  unheard = sold.filter(id => not @announced.has(id))
+
+  prove every id: Int {
+    sold.has(id) == (offered.has(id) and state.stock.is_sold(id))
+  }
+
+  prove every id: Int { unheard.has(id) == (sold.has(id) and not @announced.has(id)) }
+
+  @shown.retain(id => not state.stock.is_sold(id))
+  @announced = Set.of(sold)
+  @sale_count = state.stock.sale_count()
+  unheard.sorted()
 }

@@ -249,3 +249,62 @@ test "a student may listen for hours, and doesn't delay a shutdown" {
     expect receive("ann") == "BYE stopping"
   })
 }
+
+// ## Sales
+
+// Enrolls a student with one project, and returns the line that signs them in.
+fn enroll_with_mat(name: Str) -> Text {
+  sign_in = enroll(name)
+  expect send(name, subscribe_mat) == "OK"
+  sign_in
+}
+
+test "everyone who was offered a remnant hears once that it's sold, and nobody else does" {
+  with_server(() => {
+    for name in ["ann", "bo"] { _ = enroll_with_mat(name) }
+    _ = enroll("cy")
+    expect send("cy", "SUBSCRIBE rug top:99x99:free") == "OK"
+    publish(1)
+    expect receive("ann") == mat_offer(1) and receive("bo") == mat_offer(1)
+    expect send("ann", "SUBSCRIBE patch top:1x1:free").starts_with("OK\nOFFER patch 1 ")
+    expect send("bo", "UNSUBSCRIBE mat") == "OK"
+
+    expect send("staff", "SELL 1") == "OK"
+    expect receive("ann") == "SOLD 1" and receive("bo") == "SOLD 1" and receive("cy") == ""
+  })
+}
+
+test "a sale is announced at each sign-in, even after a power failure, until it's acknowledged" {
+  with_server(() => {
+    sign_in = enroll_with_mat("ann")
+    publish(1)
+    expect receive("ann") == mat_offer(1)
+    expect send("ann", "ACK 1") == "ERR not_sold no remnant with that number has been sold"
+    power_loss()
+    start([])
+    sign_in_staff("till")
+    expect send("till", "SELL 1") == "OK"
+
+    expect send("monday", sign_in) == "OK\nSOLD 1"
+    expect send("tuesday", "{sign_in}\nACK 1\nACK 1") == "OK\nSOLD 1\nOK\nOK"
+    expect send("wednesday", sign_in) == "OK"
+  })
+}
+
+test "on a full disk a new offer waits, but sales are announced and requests answered" {
+  with_server(() => {
+    sign_in = enroll_with_mat("ann")
+    publish(1)
+    expect receive("ann") == mat_offer(1)
+    close("ann")
+    wait(1s)
+    expect send("staff", "SELL 1") == "OK"
+    publish(2)
+
+    set_disk_fault(:full)
+    expect send("ann", sign_in) == "OK\nSOLD 1"
+    expect send("ann", "PING") == "OK"
+    set_disk_fault(:ok)
+    expect receive("ann") == mat_offer(2)
+  })
+}

@@ -20,6 +20,7 @@ pub table Rejection | explanation: Str {
   no_project        | "you have no project with that name"
   no_student        | "no student has that name"
   no_remnant        | "no remnant has that number"
+  not_sold          | "no remnant with that number has been sold"
   sold              | "that remnant has been sold"
 }
 

@@ -20,6 +20,8 @@ pub fn project_line(name: Name, pieces: [Piece]) -> Text {
   "PROJECT {name} {pieces.map(piece => piece_word(piece)).join(" ")}\n"
 }
 
+pub fn sold_line(id: RemnantId) -> Text { "SOLD {id}\n" }
+
 pub fn offer_lines(offer: Offer) -> Text {
   var lines = "OFFER {offer.project_name} {remnant_words(offer.remnant_id, offer.remnant)}\n"
   for cut in offer.cuts {

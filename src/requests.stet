@@ -27,6 +27,7 @@ pub type StudentCommand =
   | subscribe(project: Name, pieces: List<Piece>)
   | unsubscribe(project: Name)
   | list_projects
+  | acknowledge_sale(RemnantId)
 
 pub fn parse(line: [u8]) -> Request {
   text = line.utf8() else fail Rejection.unknown
@@ -47,6 +48,7 @@ pub fn parse(line: [u8]) -> Request {
       :for_student(:subscribe(parse_name(name), parse_pieces(words[2..])))
     ["UNSUBSCRIBE", name] => :for_student(:unsubscribe(parse_name(name)))
     ["PROJECTS"] => :for_student(:list_projects)
+    ["ACK", id] => :for_student(:acknowledge_sale(parse_remnant_id(id)))
     [word, ..] if is_command(word) => fail Rejection.arguments
     else => fail Rejection.unknown
   }
@@ -54,7 +56,7 @@ pub fn parse(line: [u8]) -> Request {
 
 fn is_command(word: Str) -> Bool {
   word is "PING" | "STAFF" | "STUDENT" | "PUBLISH" | "SELL" | "STOCK" | "ENROLL" | "REISSUE"
-    | "SUBSCRIBE" | "UNSUBSCRIBE" | "PROJECTS"
+    | "SUBSCRIBE" | "UNSUBSCRIBE" | "PROJECTS" | "ACK"
 }
 
 fn parse_name(word: Str) -> Name { Name.of(word) else fail Rejection.bad_name }

@@ -27,7 +27,7 @@ pub fn Roster.reissue(edit self, name: Name, token: Str) {
 
 // What a student signed in with. A connection can outlive its token, so it keeps the pass and has
 // it checked at each use.
-pub type Pass { name: Name, token_hash: [u8; 32] }
+pub type Pass { pub readonly name: Name, token_hash: [u8; 32] }
 
 pub fn Pass.new(name: Name, token: Str) -> Pass { Pass { name, token_hash: sha256.sha256(token) } }
 

@@ -1,6 +1,7 @@
 // The stored data, and the rules that every change to it has to follow.
 import server/saved_state
 import server/store
+import ./offer_book { OfferBook }
 import ./projects { Projects }
 import ./roster { Roster }
 import ./stock { Stock }
@@ -9,6 +10,7 @@ pub data State {
   stock: Stock = Stock(),
   roster: Roster = Roster(),
   projects: Projects = Projects(),
+  offers: OfferBook = OfferBook(),
 }
 
 pub State is store.Tables
@@ -16,5 +18,22 @@ pub State is store.Tables
 pub const database = saved_state.Database<State>.new()
 
 pub State is saved_state.Stored {
-  fn rules(_before: State, _after: State, edit _tx: saved_state.Tx) {}
+  fn rules(before: State, after: State, edit tx: saved_state.Tx) {
+    remnants_are_fixed = after.stock.last_id >= before.stock.last_id
+      and after.stock.for_sale.all_changes(
+        before.stock.for_sale,
+        (id, _, remnant) => remnant is none or before.stock.last_id < id <= after.stock.last_id,
+      )
+    kept_remnants_are_fixed =
+      tx.keeps_rule("a remnant never changes, or comes back once it's sold", remnants_are_fixed)
+    proved require kept_remnants_are_fixed
+
+    offers_last = after.offers.entries.all_changes(before.offers.entries, ((_, id), _, entry) => {
+      if entry is none { before.stock.is_sold(id) } else { after.stock.for_sale.has(id) }
+    })
+
+    kept_offers_last =
+      tx.keeps_rule("an offer is recorded before the sale, and kept until after it", offers_last)
+    proved require kept_offers_last
+  }
 }

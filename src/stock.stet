@@ -29,6 +29,8 @@ pub fn Stock.new() -> Stock { Stock {} }
 
 pub fn Stock.is_sold(self, id: RemnantId) -> Bool { 1 <= id <= @last_id and not @for_sale.has(id) }
 
+pub fn Stock.sale_count(self) -> Int { @last_id - @for_sale.size() }
+
 // No two remnants for sale have the same name, so staff can safely repeat a request whose reply was
 // lost.
 pub fn Stock.publish(edit self, remnant: Remnant) -> RemnantId {
