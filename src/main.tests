@@ -308,3 +308,88 @@ test "on a full disk a new offer waits, but sales are announced and requests ans
     expect receive("ann") == mat_offer(2)
   })
 }
+
+// ## Races and failures
+
+test "students who subscribe as a remnant is sold hear of the offer and then the sale, or of neither" {
+  with_server(() => {
+    for name in ["ann", "bo"] { _ = enroll(name) }
+    publish(1)
+    (ann, bo, till) = simulate(
+      only: [],
+      () => tasks.all(
+        () => send("ann", subscribe_mat),
+        () => send("bo", subscribe_mat),
+        () => send("staff", "SELL 1"),
+      ),
+    )
+
+    expect till == "OK"
+    for heard in ["{ann}\n{send("ann", "PING")}", "{bo}\n{send("bo", "PING")}"] {
+      expect heard == "OK\nOK" or heard == "OK\n{mat_offer(1)}\nSOLD 1\nOK"
+    }
+  })
+}
+
+test "a project and a remnant that arrive together make exactly one offer" {
+  with_server(() => {
+    _ = enroll("ann")
+    (heard, _) =
+      simulate(only: [], () => tasks.all(() => send("ann", subscribe_mat), () => publish(1)))
+    expect "{heard}\n{send("ann", "PING")}" == "OK\n{mat_offer(1)}\nOK"
+  })
+}
+
+// Signs in on a new connection, and returns the news that's waiting.
+fn news_at_sign_in(connection: Str, sign_in: Str) -> Text {
+  heard = send(connection, sign_in)
+  news = heard.strip_prefix("OK") else panic("the student wasn't signed in")
+  news.trim_start()
+}
+
+test "whatever fails as an offer is made, a student who got it hears of the sale" {
+  with_server(() => {
+    sign_in = enroll("ann")
+    publish(1)
+    heard = simulate(() => send("ann", subscribe_mat) + receive("ann"))
+
+    power_loss()
+    start([])
+    sign_in_staff("till")
+    expect send("till", "SELL 1") == "OK"
+    news = news_at_sign_in("phone", sign_in)
+    expect news == "SOLD 1" or (news == "" and not heard.contains("OFFER"))
+  })
+}
+
+test "whatever fails during a sale, the student hears of it exactly if it happened" {
+  with_server(() => {
+    sign_in = enroll_with_mat("ann")
+    publish(1)
+    expect receive("ann") == mat_offer(1)
+    reply = simulate(() => send("staff", "SELL 1"))
+
+    sign_in_staff("till")
+    is_sold = send("till", "STOCK") == "OK"
+    expect is_sold or reply != "OK"
+    expect news_at_sign_in("phone", sign_in) == if is_sold { "SOLD 1" } else { mat_offer(1) }
+  })
+}
+
+test "a student who stops reading holds nobody up, and misses nothing" {
+  with_server(() => {
+    _ = enroll("slow")
+    expect send("slow", "SUBSCRIBE quilt{" {"p".repeat(40)}:1x1:free".repeat(81)}") == "OK"
+    _ = enroll_with_mat("ann")
+    for id in 1..=30 {
+      publish(id)
+      expect receive("ann") == mat_offer(id)
+    }
+
+    expect send("staff", "SELL 1") == "OK"
+    expect receive("ann") == "SOLD 1"
+    backlog = receive("slow")
+    expect backlog.count("OFFER") == 30 and backlog.count("CUT") == 30 * 81
+    expect backlog.count("SOLD 1") == 1
+  })
+}
