@@ -13,38 +13,52 @@ import ./stock { RemnantId }
 const retry_delay = 5s
 const never_woken = tasks.Notify.new()
 
-// Sends all the news that's due, and any that comes up, until the student sends a line.
+// Sends news as it comes up, until the student sends a line, and returns that line.
 pub fn send_news_until_request(
   edit connection: Connection,
   edit feed: Feed,
   max_line_size: Int,
 ) -> List<u8> {
   loop {
-    send_news(edit connection, edit feed) catch error.Error(failure) {
-      // The offers have to wait, but requests are still answered and sales announced.
-      Log.line("can't record an offer: {failure}")
+    request = if catch_up(edit connection, edit feed) {
+      news = database.watch(state => feed.has_news(state)) catch _ { fail EndReason.aborted }
       connection.mark_idle()
-      if connection.wait_for_input_or(never_woken, retry_delay, () => false) is not :input {
-        continue
-      }
-
-      return connection.read_line(max_line_size)
+      connection.read_line_or(max_line_size, news.key, () => news.is_due())
+    } else {
+      read_line_before_retry(edit connection, max_line_size)
     }
 
-    news = database.watch(state => feed.has_news(state)) catch _ { fail EndReason.aborted }
-    connection.mark_idle()
-    return connection.read_line_or(max_line_size, news.key, () => news.is_due()) else continue
+    line = request else continue
+
+    // A line can overtake news that was already due, and its reply mustn't.
+    _ = catch_up(edit connection, edit feed)
+    return line
   }
 }
 
-fn send_news(edit connection: Connection, edit feed: Feed) {
+fn read_line_before_retry(edit connection: Connection, max_line_size: Int) -> List<u8>? {
+  connection.mark_idle()
+  if connection.wait_for_input_or(never_woken, retry_delay, () => false) is not :input {
+    return none
+  }
+
+  connection.read_line(max_line_size)
+}
+
+// Sends all the news that's due. Returns false if some offers have to wait, since they can't be
+// saved.
+fn catch_up(edit connection: Connection, edit feed: Feed) -> Bool {
   loop {
     if feed.is_behind_on_sales(database.state()) {
       for id in feed.take_sales(database.state()) { connection.send(replies.sold_line(id)) }
     }
 
-    search = feed.next_search(database.state()) else return
-    send_offers(edit connection, edit feed, search)
+    search = feed.next_search(database.state()) else return true
+    send_offers(edit connection, edit feed, search) catch error.Error(failure) {
+      Log.line("can't record an offer: {failure}")
+      return false
+    }
+
     feed.finish(search, database.state())
   }
 }
