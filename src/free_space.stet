@@ -22,18 +22,31 @@ pub fn FreeSpace.new(cloth: Cloth) -> FreeSpace {
   space
 }
 
-// Whatever touches a flaw overlaps the millimeter around it.
-fn with_margin(flaw: Rect) -> Rect {
+// Whatever touches a rectangle overlaps the millimeter around it.
+fn with_margin(rect: Rect) -> Rect {
   Rect {
-    left: max(flaw.left - 1, 0),
-    top: max(flaw.top - 1, 0),
-    right: min(flaw.right + 1, max_millimeters),
-    bottom: min(flaw.bottom + 1, max_millimeters),
+    left: max(rect.left - 1, 0),
+    top: max(rect.top - 1, 0),
+    right: min(rect.right + 1, max_millimeters),
+    bottom: min(rect.bottom + 1, max_millimeters),
   }
 }
 
 pub fn FreeSpace.remove(edit self, taken: Rect) {
   // What's taken is no longer free, and nothing else is lost.
+  claim every place: Rect {
+    @is_free(place) == ((old self).is_free(place) and not share_cloth(place, taken))
+  }
+
+  // Most of the time goes on comparing openings, and only those that touch `taken` can matter.
+  reach = with_margin(taken)
+  var nearby = FreeSpace { openings: @openings.filter(opening => opening.overlaps(reach)) }
+  @openings.retain(opening => not opening.overlaps(reach))
+  nearby.split_openings(taken)
+  @openings.append(nearby.openings)
+}
+
+fn FreeSpace.split_openings(edit self, taken: Rect) {
   claim every place: Rect {
     @is_free(place) == ((old self).is_free(place) and not share_cloth(place, taken))
   }

@@ -21,5 +21,7 @@ pub fn Rect.contains(self, inner: Rect) -> Bool {
 
 // Two rectangles that only share an edge or a corner don't overlap.
 pub fn Rect.overlaps(self, other: Rect) -> Bool {
-  @left < other.right and other.left < @right and @top < other.bottom and other.top < @bottom
+  // One test is faster than four, whose outcomes are hard for a processor to predict.
+  min(min(other.right - @left, @right - other.left), min(other.bottom - @top, @bottom - other.top))
+    > 0
 }

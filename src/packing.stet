@@ -26,6 +26,10 @@ pub fn lay_out(pieces: [Piece], cloth: Cloth) -> List<Cut>? {
   if pieces.sum(piece => area(piece)) > cloth.width * cloth.length { return none }
 
   space = FreeSpace(cloth)
+  if pieces.any(piece => place_piece(piece, cloth, space, :topmost, :when_needed) is none) {
+    return none
+  }
+
   for turning in Turning.all {
     for fit in Fit.all {
       for order in Order.all {
