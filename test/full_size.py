@@ -1,0 +1,186 @@
+#!/usr/bin/env python3
+"""Runs the built server at its limits, and checks each layout as it arrives on the wire.
+
+The argument is how many of the largest projects to try on a full stock. That's 3 by default, and
+slow/all_limits.sh passes the limit of 20.
+"""
+import itertools
+import os
+import random
+import re
+import socket
+import subprocess
+import sys
+import time
+
+PORT = int(os.environ["PORT"])
+STAFF_TOKEN = "a-token-for-the-staff-in-tests"
+MAX_REMNANTS, MAX_FLAWS, MAX_PIECES = 2000, 50, 100
+PROJECT_COUNT = int(sys.argv[1]) if len(sys.argv) > 1 else 3
+CLASS_SIZE = 300
+
+rng = random.Random(1)
+
+
+class Client:
+    def __init__(self, sign_in):
+        self.socket = socket.create_connection(("127.0.0.1", PORT), timeout=120)
+        self.input = self.socket.makefile()
+        self.ask(sign_in)
+
+    def read(self):
+        return self.input.readline().rstrip("\n")
+
+    def ask(self, request):
+        """Returns the lines that come before the reply, and what follows its OK."""
+        self.socket.sendall(f"{request}\n".encode())
+        lines = []
+        while not (line := self.read()).startswith("OK"):
+            assert line and not line.startswith(("ERR", "BYE")), (request, line)
+            lines.append(line)
+        return lines, line[3:]
+
+    def news(self):
+        return self.ask("PING")[0]
+
+
+def numbers(word):
+    return tuple(int(number) for number in re.split("[x@,]", word))
+
+
+def gap(first, second):
+    """The distance between two rectangles, which is negative if they overlap."""
+    width, length, x, y = first
+    other_width, other_length, other_x, other_y = second
+    across = max(other_x - x - width, x - other_x - other_width)
+    along = max(other_y - y - length, y - other_y - other_length)
+    return max(across, along)
+
+
+def check_layout(cut_lines, pieces, remnant):
+    _, size, fabric_print, *flaw_words = remnant.split()
+    cloth_width, cloth_length = numbers(size)
+    flaws = [numbers(word) for word in flaw_words]
+    assert sorted(line.split()[1] for line in cut_lines) == sorted(pieces)
+
+    places = []
+    for line in cut_lines:
+        _, name, place_word, direction = line.split()
+        width, length, x, y = place = numbers(place_word)
+        if direction == "turned":
+            assert pieces[name] == (length, width, "free") and fabric_print == "plain", line
+        else:
+            assert direction == "straight" and pieces[name][:2] == (width, length), line
+        assert 0 <= x <= cloth_width - width and 0 <= y <= cloth_length - length, line
+        assert all(gap(place, flaw) > 0 for flaw in flaws), line
+        assert all(gap(place, other) >= 0 for other in places), line
+        places.append(place)
+
+
+def check_offers(lines, projects, stock):
+    """Returns the project and the remnant of each offer."""
+    offers = []
+    lines = iter(lines)
+    for header in lines:
+        word, project, number, remnant = header.split(" ", 3)
+        assert word == "OFFER" and remnant == stock[number], header
+        cut_lines = list(itertools.takewhile(lambda line: line != "END", lines))
+        check_layout(cut_lines, projects[project], remnant)
+        offers.append((project, number))
+    assert len(set(offers)) == len(offers)
+    return offers
+
+
+def random_remnant(number):
+    width, length = rng.randint(500, 1500), rng.randint(300, 1500)
+    flaws = " ".join(
+        f"5x5@{rng.randint(0, width - 5)},{rng.randint(0, length - 5)}" for _ in range(MAX_FLAWS)
+    )
+    return f"{number:040} {width}x{length} {rng.choice(['plain', 'one-way'])} {flaws}"
+
+
+def random_pieces(longest):
+    return {
+        f"{number:040}": (
+            rng.randint(20, longest),
+            rng.randint(20, longest),
+            rng.choice(["grain", "free"]),
+        )
+        for number in range(MAX_PIECES)
+    }
+
+
+def enroll(staff, name):
+    return Client(f"STUDENT {name} {staff.ask(f'ENROLL {name}')[1]}")
+
+
+def subscribe(student, project, pieces):
+    words = (f"{name}:{width}x{length}:{grain}" for name, (width, length, grain) in pieces.items())
+    return student.ask(f"SUBSCRIBE {project} {' '.join(words)}")[0]
+
+
+def the_longest_request(staff):
+    student = enroll(staff, "sailmaker")
+    project = "s" * 40
+    projects = {project: {f"{n:040}": (10_000, 10_000, "grain") for n in range(MAX_PIECES)}}
+    subscribe(student, project, projects[project])
+    remnant = "canvas 100000x100000 one-way"
+    number = staff.ask(f"PUBLISH {remnant}")[1]
+    assert check_offers(student.news(), projects, {number: remnant}) == [(project, number)]
+    student.ask(f"UNSUBSCRIBE {project}")
+    staff.ask(f"SELL {number}")
+
+
+def a_large_class(staff):
+    students = [enroll(staff, f"student-{number}") for number in range(CLASS_SIZE)]
+    projects = {"tote": {"body": (400, 900, "grain"), "strap": (600, 80, "free")}}
+    for student in students:
+        subscribe(student, "tote", projects["tote"])
+    remnant = "linen 500x1000 plain 5x5@10,10"
+    number = staff.ask(f"PUBLISH {remnant}")[1]
+    for student in students:
+        assert check_offers(student.news(), projects, {number: remnant}) == [("tote", number)]
+    staff.ask(f"SELL {number}")
+    for student in students:
+        assert student.news() == [f"SOLD {number}"]
+
+
+def the_largest_projects_on_a_full_stock(staff):
+    remnants = [random_remnant(number) for number in range(MAX_REMNANTS)]
+    stock = {staff.ask(f"PUBLISH {remnant}")[1]: remnant for remnant in remnants}
+    assert staff.ask("STOCK")[0] == [f"REMNANT {n} {remnant}" for n, remnant in stock.items()]
+
+    student = enroll(staff, "quilter")
+    projects = {f"quilt-{n}": random_pieces(180 + 3 * n) for n in range(PROJECT_COUNT)}
+    lines = []
+    for project, pieces in projects.items():
+        lines += subscribe(student, project, pieces)
+    offers = check_offers(lines + student.news(), projects, stock)
+    assert len(offers) > 100
+
+    for number in stock:
+        staff.ask(f"SELL {number}")
+    assert sorted(student.news()) == sorted({f"SOLD {number}" for _, number in offers})
+
+
+def main():
+    server = subprocess.Popen(
+        [os.environ["PROGRAM"], "--listen", f"127.0.0.1:{PORT}"],
+        env={**os.environ, "STAFF_TOKENS": f"meg:{STAFF_TOKEN}"},
+        stdout=subprocess.PIPE,
+    )
+    try:
+        assert server.stdout.readline().startswith(b"listening on ")
+        staff = Client(f"STAFF {STAFF_TOKEN}")
+        for case in [the_longest_request, a_large_class, the_largest_projects_on_a_full_stock]:
+            started = time.monotonic()
+            case(staff)
+            print(f"{case.__name__}: {time.monotonic() - started:.1f} s")
+        server.terminate()
+        assert server.wait(20) == 0
+    finally:
+        server.kill()
+
+
+if __name__ == "__main__":
+    main()
