@@ -54,6 +54,11 @@ fn catch_up(edit connection: Connection, edit feed: Feed) -> Bool {
     }
 
     search = feed.next_search(database.state()) else return true
+    if listener.is_stopping() {
+      connection.mark_idle()  // Otherwise the connection is reset, which can lose what was sent.
+      fail EndReason.draining
+    }
+
     send_offers(edit connection, edit feed, search) catch error.Error(failure) {
       Log.line("can't record an offer: {failure}")
       return false

@@ -69,6 +69,10 @@ test "a line that isn't a command closes the connection, and the lines after it 
   })
 }
 
+test "a blank line is ignored, and a line may end in CR LF" {
+  with_server(() => { expect send("staff", "\r\n  \nPING\r") == "OK" })
+}
+
 test "a line that's too long closes the connection" {
   with_server(() => { expect send("staff", "x".repeat(9_000)) == "BYE too_long" })
 }
@@ -391,5 +395,18 @@ test "a student who stops reading holds nobody up, and misses nothing" {
     backlog = receive("slow")
     expect backlog.count("OFFER") == 30 and backlog.count("CUT") == 30 * 81
     expect backlog.count("SOLD 1") == 1
+  })
+}
+
+test "a shutdown doesn't wait for the rest of a long search" {
+  with_server(() => {
+    for id in 1..=100 { publish(id) }
+    _ = enroll("ann")
+    set_disk_fault(:slow(1s))
+    expect send("ann", subscribe_mat) == "OK"
+    since = checkpoint()
+    send_sigterm()
+    expect since.exit_codes() == [0]
+    expect receive("ann").ends_with("{mat_offer(16)}\nBYE stopping")
   })
 }

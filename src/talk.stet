@@ -14,6 +14,7 @@ const max_line_size = 8_192
 pub const options: listener.Options = listener.Options {
   request_read_timeout: 30s,
   shutdown_timeout: 4s,
+  evict_when_full: :any_idle,  // until the client signs in
   files_per_connection: 0,
   memory_per_connection: 1 << 20,  // A search for the largest project holds most of this.
 }
@@ -25,6 +26,7 @@ pub fn handle_connection(edit connection: listener.Connection, staff_tokens: con
       return connection.send("BYE {reason.name}\n")
     }
 
+    if line.trim().is_empty() { continue }
     reply = session.respond(requests.parse(line), connection.socket, staff_tokens) catch e {
       match e {
         Rejection(reason) if reason.ends_connection() =>
@@ -37,7 +39,10 @@ pub fn handle_connection(edit connection: listener.Connection, staff_tokens: con
     connection.send(reply)
 
     // Whoever has signed in may stay silent all day. TCP keepalive drops a dead connection.
-    if session is not :stranger { connection.idle_timeout = forever }
+    if session is not :stranger {
+      connection.idle_timeout = forever
+      connection.evict_when_full = :never
+    }
   }
 }
 
