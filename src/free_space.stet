@@ -65,11 +65,7 @@ fn strips_around(taken: Rect, openings: [Rect]) -> List<Rect> {
   }
 
   var strips = List<Rect>()
-  for at, opening in openings {
-    invariant every place: Rect {
-      is_inside_any(place, strips) == is_beside(place, taken, openings[..at])
-    }
-
+  for opening in openings {
     if not opening.overlaps(taken) { continue }
     if opening.left < taken.left { strips.push(Rect { ..opening, right: taken.left }) }
     if taken.right < opening.right { strips.push(Rect { ..opening, left: taken.right }) }

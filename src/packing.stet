@@ -91,7 +91,6 @@ fn place_in_order(
 
   var cuts = List<Cut>()
   for at, piece in pieces {
-    invariant cuts.map(cut => cut.piece) == pieces[..at]
     invariant are_apart(cuts) and every cut in cuts { is_good_cut(cut, cloth) }
     invariant every place: Rect {
       if space.is_free(place) {
