@@ -74,6 +74,8 @@ pub fn Feed.is_behind_on_sales(self, state: State) -> Bool {
 
 // Returns the sales to announce.
 pub fn Feed.take_sales(edit self, state: State) -> List<RemnantId> {
+  claim succeeds == state.roster.accepts(@pass)
+
   // They're just the sold remnants that the student was offered, and hasn't heard of here.
   claim if succeeds {
     every id: Int {

@@ -36,6 +36,9 @@ pub fn OfferBook.record(
 }
 
 pub fn OfferBook.acknowledge_sale(edit self, student: Student, id: RemnantId, stock: Stock) {
+  claim succeeds == stock.is_sold(id)
+  claim if succeeds { not @entries.has((student.name, id)) }
+
   // One student can't make another miss a sale, or miss a different one themselves.
   claim @entries.differs_only_at(old @entries, (student.name, id))
 

@@ -34,6 +34,10 @@ pub fn Stock.sale_count(self) -> Int { @last_id - @for_sale.size() }
 // No two remnants for sale have the same name, so staff can safely repeat a request whose reply was
 // lost.
 pub fn Stock.publish(edit self, remnant: Remnant) -> RemnantId {
+  claim if succeeds {
+    result > old @last_id and @for_sale.row(result) == some(remnant)
+  }
+
   // What's sold stays sold.
   claim every other: Int {
     if (old self).is_sold(other) { @is_sold(other) }
