@@ -14,3 +14,14 @@
 5. If I was offered a remnant, I hear when it's sold, even if I was away, I've dropped the project or the server has crashed.
 6. A remnant is sold once, and I'm never offered it after I've heard that it's sold.
 7. Only staff publish and sell, and nobody sees or changes my projects without my token.
+
+## Other rules
+- A student gets an offer for each project that fits a remnant, and each is laid out as if it had the remnant to itself. They get one `SOLD` for all of them.
+- If a connection breaks as an offer is sent, the student may hear of the sale of a remnant that they never saw.
+- A student may be signed in on several connections, and each gets the news. Rule 6 is about the order on one connection.
+- No two remnants for sale have the same name, and nor do two of one student's projects. A sold remnant's name can be used again, but its number can't.
+- A remnant can't be edited or withdrawn. To correct one, sell it and publish it again.
+- A student can't be removed. To shut one out, reissue their token and don't hand it over.
+- A flaw has to lie wholly on its remnant. Flaws may overlap.
+- While nothing can be saved, new offers wait, and are tried again every 5 seconds. Replies and sales don't wait for them.
+- A blank line is ignored. An unknown command or a wrong token closes the connection, and so does a minute's silence before signing in.
