@@ -31,21 +31,33 @@ pub fn Stock.is_sold(self, id: RemnantId) -> Bool { 1 <= id <= @last_id and not 
 
 pub fn Stock.sale_count(self) -> Int { @last_id - @for_sale.size() }
 
+spec fn Stock.has_name(self, name: Name) -> Bool {
+  any id: Int { @for_sale.row(id) is some(remnant) and remnant.name == name }
+}
+
 // No two remnants for sale have the same name, so staff can safely repeat a request whose reply was
 // lost.
 pub fn Stock.publish(edit self, remnant: Remnant) -> RemnantId {
+  // A remnant is refused only if its name is taken or 2,000 are for sale, and then nothing changes.
+  claim succeeds == (not (old self).has_name(remnant.name) and (old @for_sale).size() < 2_000)
+  claim if fails { identical(self, old self) }
+
+  // It goes on sale as it was given, under a new number, and no other remnant is affected.
   claim if succeeds {
     result > old @last_id and @for_sale.row(result) == some(remnant)
   }
+
+  claim if succeeds { @for_sale.differs_only_at(old @for_sale, result) }
+  claim @sale_count() == (old self).sale_count()
 
   // What's sold stays sold.
   claim every other: Int {
     if (old self).is_sold(other) { @is_sold(other) }
   }
 
-  id = @last_id + 1
-  if @for_sale.has_conflict(id, remnant) { fail Rejection.exists }
+  if @for_sale.find(it => it.name, remnant.name) is not none { fail Rejection.exists }
   if @for_sale.size() >= max_for_sale { fail Rejection.too_many_remnants }
+  id = @last_id + 1
   @for_sale.insert(id, remnant)
   @last_id = id
   id
@@ -57,6 +69,9 @@ pub fn Stock.sell(edit self, id: RemnantId) {
   claim every other: Int {
     @for_sale.has(other) == (other != id and (old @for_sale).has(other))
   }
+
+  // Connections only look for sales when this count changes.
+  claim @sale_count() == (old self).sale_count() + if succeeds { 1 } else { 0 }
 
   if @is_sold(id) { fail Rejection.sold }
   if not @for_sale.has(id) { fail Rejection.no_remnant }
