@@ -2,10 +2,11 @@
 // told with the saved state. Nothing is queued, so a student who is away or slow costs nothing.
 import ./name { Name }
 import ./offer { Offer }
+import ./packing
 import ./projects { Project, ProjectId }
 import ./roster { Pass }
 import ./state { State }
-import ./stock { Remnant, RemnantId }
+import ./stock { Remnant, RemnantId, Stock }
 
 // This bounds the memory that a connection holds, and how long other news waits for a search.
 const remnants_per_search = 16
@@ -40,15 +41,72 @@ pub fn Feed.has_news(self, state: State) -> Bool {
 pub type Search { project_name: Name, project: Project, remnants: List<(RemnantId, Remnant)> }
   where not remnants.is_empty()
 
+fn Search.last_id(self) -> RemnantId { @remnants[@remnants.size - 1].0 }
+
 pub fn Search.run(self) -> List<Offer> {
+  // Each offer is of this project on one of these remnants, under that remnant's number.
+  claim every offer in result {
+    offer.project_name == @project_name
+      and offer.pieces == @project.pieces
+      and @remnants.has((offer.remnant_id, offer.remnant))
+  }
+
+  // No layout that the packer finds is left out.
+  claim every (id, remnant) in @remnants {
+    if packing.lay_out(@project.pieces, remnant.cloth) returns some(_) {
+      any offer in result { offer.remnant_id == id }
+    }
+  }
+
   @remnants.filter_map(((id, remnant)) => Offer.find(@project_name, @project.pieces, id, remnant))
+}
+
+spec fn Search.has(self, id: RemnantId) -> Bool {
+  any (each, _) in @remnants { each == id }
+}
+
+fn Feed.last_tried(self, project: ProjectId) -> RemnantId { @searched_through.get(project) else 0 }
+
+spec fn Feed.last_tried_after(self, search: Search, project: ProjectId) -> Int {
+  if project == search.project.id { search.last_id() } else { @last_tried(project) }
+}
+
+// Whether this project has yet to be tried on this remnant.
+spec fn Feed.is_due(self, project: ProjectId, id: RemnantId, stock: Stock) -> Bool {
+  stock.for_sale.has(id) and id > @last_tried(project)
 }
 
 // Returns the same search until it's passed to `finish`.
 pub fn Feed.next_search(self, state: State) -> Search? {
+  claim succeeds == state.roster.accepts(@pass)
+
+  // A search has one of this student's saved projects, and saved remnants that it's due on.
+  claim if succeeds and result is some(search) {
+    state.projects.rows.row((@pass.name, search.project_name)) == some(search.project)
+      and every (id, remnant) in search.remnants {
+        state.stock.for_sale.row(id) == some(remnant)
+          and @is_due(search.project.id, id, state.stock)
+      }
+  }
+
+  // It passes over none that's due.
+  claim if succeeds and result is some(search) {
+    every id: Int {
+      if @is_due(search.project.id, id, state.stock) { search.has(id) == (id <= search.last_id()) }
+    }
+  }
+
+  // There's none only once each project has been tried on everything that's for sale.
+  claim if succeeds and result is none {
+    every name: Name {
+      if state.projects.rows.row((@pass.name, name)) is some(project) {
+        every id: Int { not @is_due(project.id, id, state.stock) }
+      }
+    }
+  }
+
   for (project_name, project) in state.projects.owned_by(state.roster.admit(@pass)) {
-    untried = state.stock.for_sale.all().after(@searched_through.get(project.id) else 0)
-    remnants = untried.limit(remnants_per_search).to_list()
+    remnants = state.stock.next_after(@last_tried(project.id), remnants_per_search)
     if not remnants.is_empty() { return Search { project_name, project, remnants } }
   }
 
@@ -56,8 +114,24 @@ pub fn Feed.next_search(self, state: State) -> Search? {
 }
 
 pub fn Feed.finish(edit self, search: Search, state: State) {
-  (last_id, _) = search.remnants[search.remnants.size - 1]
-  @searched_through[search.project.id] = last_id
+  claim succeeds == state.roster.accepts(@pass)
+
+  // Only the search's project moves on, and no further than the search went.
+  claim every project: ProjectId {
+    @last_tried(project) == 0
+      or @last_tried(project) == (old self).last_tried_after(search, project)
+  }
+
+  // A project that's still subscribed doesn't start again.
+  claim every name: Name {
+    if state.projects.rows.row((@pass.name, name)) is some(project) {
+      @last_tried(project.id) == (old self).last_tried_after(search, project.id)
+    }
+  }
+
+  claim identical(self, Feed { ..old self, searched_through: @searched_through })
+
+  @searched_through[search.project.id] = search.last_id()
 
   // Forget the projects that were unsubscribed, or a long connection would keep growing.
   owned = state.projects.owned_by(state.roster.admit(@pass))

@@ -20,7 +20,14 @@ pub fn Offer.find(
   remnant_id: RemnantId,
   remnant: Remnant,
 ) -> Offer? {
-  claim if result is some(found) { found.pieces == pieces and found.remnant == remnant }
+  // There's an offer whenever the packer finds a layout, and it's for this project and remnant.
+  claim (result is none) == (packing.lay_out(pieces, remnant.cloth) is none)
+  claim if result is some(found) {
+    found.project_name == project_name
+      and found.pieces == pieces
+      and found.remnant_id == remnant_id
+      and found.remnant == remnant
+  }
 
   cuts = try packing.lay_out(pieces, remnant.cloth)
   Offer { project_name, pieces, remnant_id, remnant, cuts }

@@ -13,7 +13,7 @@ pub type ProjectId = Text
 pub data Project { id: ProjectId, pieces: List<Piece> }
 
 // The key is the student's name, and then the project's.
-pub type Projects { rows: store.Table<(Name, Name), Project> = store.Table() }
+pub type Projects { pub readonly rows: store.Table<(Name, Name), Project> = store.Table() }
 
 pub Projects is store.Tables
 
@@ -32,5 +32,11 @@ pub fn Projects.unsubscribe(edit self, student: Student, name: Name) {
 
 // Returns each project with its name, in order of name.
 pub fn Projects.owned_by(self, student: Student) -> List<(Name, Project)> {
-  @rows.all().under(student.name).map(row => (row.key().1, row.value()))
+  claim every name: Name {
+    every project: Project {
+      result.has((name, project)) == (@rows.row((student.name, name)) == some(project))
+    }
+  }
+
+  @rows.all().under(student.name).to_list().map(((key, project)) => (key.1, project))
 }

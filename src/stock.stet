@@ -31,6 +31,22 @@ pub fn Stock.is_sold(self, id: RemnantId) -> Bool { 1 <= id <= @last_id and not 
 
 pub fn Stock.sale_count(self) -> Int { @last_id - @for_sale.size() }
 
+// Returns the first remnants for sale whose numbers are above `start`.
+pub fn Stock.next_after(self, start: RemnantId, count: Int) -> List<(RemnantId, Remnant)> {
+  require 1 <= count <= max_for_sale
+  claim every (id, remnant) in result { id > start and @for_sale.row(id) == some(remnant) }
+  claim every (id, _) in result { id <= result[result.size - 1].0 }
+
+  // Whatever is left out comes after them all.
+  claim every id: Int {
+    if id > start and @for_sale.has(id) and not result.any(row => row.0 == id) {
+      result.size == count and result.all(row => row.0 < id)
+    }
+  }
+
+  @for_sale.all().after(start).limit(count).to_list()
+}
+
 spec fn Stock.has_name(self, name: Name) -> Bool {
   any id: Int { @for_sale.row(id) is some(remnant) and remnant.name == name }
 }
