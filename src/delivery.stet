@@ -5,6 +5,7 @@ import tasks
 import server/listener { Connection, EndReason }
 import server/rules
 import ./feed { Feed, Search }
+import ./offer { Offer }
 import ./replies
 import ./roster { Pass }
 import ./state { database }
@@ -48,6 +49,18 @@ fn read_line_before_retry(edit connection: Connection, max_line_size: Int) -> Li
 // Sends all the news that's due. Returns false if some offers have to wait, since they can't be
 // saved.
 fn catch_up(edit connection: Connection, edit feed: Feed) -> Bool {
+  // A search counts as done only once its offers have been sent.
+  claim before Feed.finish(_, done, _) {
+    last send_offers(_, _, sent) returned _ and identical(sent, done)
+  }
+
+  // It runs the searches that the feed gives it, until there are none.
+  claim before send_offers(_, _, sent) {
+    last Feed.next_search returned some(next) and identical(next, sent)
+  }
+
+  claim if succeeds and result { last Feed.next_search returned none }
+
   loop {
     if feed.is_behind_on_sales(database.state()) {
       for id in feed.take_sales(database.state()) { connection.send(replies.sold_line(id)) }
@@ -75,16 +88,34 @@ fn send_offers(edit connection: Connection, edit feed: Feed, search: Search) {
     any record_offers(_, _) returned saved { saved.has(sent.remnant_id) }
   }
 
+  // Just the offers that the search finds are sent, less those whose remnants have been sold.
+  claim before show(_, _, offer) { search.run().has(offer) }
+  claim if succeeds {
+    every offer in search.run() {
+      (show(_, _, offer) returned _) or any record_offers(_, ids) returned saved {
+        ids.has(offer.remnant_id) and not saved.has(offer.remnant_id)
+      }
+    }
+  }
+
   connection.flush()
   found = cores.compute(() => search.run()) else fail EndReason.aborted
   if found.is_empty() { return }
 
   recorded = record_offers(feed.pass, found.map(offer => offer.remnant_id))
   for offer in found {
-    if not recorded.has(offer.remnant_id) { continue }
-    feed.mark_shown(offer.remnant_id)
-    connection.send(replies.offer_lines(offer))
+    if recorded.has(offer.remnant_id) { show(edit connection, edit feed, offer) }
   }
+}
+
+fn show(edit connection: Connection, edit feed: Feed, offer: Offer) {
+  claim before Connection.send(_, _) { Feed.mark_shown(_, offer.remnant_id) called }
+  claim if succeeds {
+    any Connection.send(_, bytes) returned _ { bytes == replies.offer_lines(offer) }
+  }
+
+  feed.mark_shown(offer.remnant_id)
+  connection.send(replies.offer_lines(offer))
 }
 
 // Returns the remnants that are still for sale, once the offers of those are on disk.

@@ -28,7 +28,11 @@ pub type Feed {
   sale_count: Int = 0,
 }
 
-pub fn Feed.new(pass: Pass) -> Feed { Feed { pass } }
+pub fn Feed.new(pass: Pass) -> Feed {
+  claim every project: ProjectId { result.last_tried(project) == 0 }
+
+  Feed { pass }
+}
 
 // It's news too that the student's token has been replaced.
 pub fn Feed.has_news(self, state: State) -> Bool {
@@ -138,7 +142,34 @@ pub fn Feed.finish(edit self, search: Search, state: State) {
   @searched_through.retain((id, _) => owned.any(((_, project)) => project.id == id))
 }
 
-pub fn Feed.mark_shown(edit self, id: RemnantId) { @shown.add(id) }
+// Whatever is published or sold during a search, a remnant that's due stays due unless it was in
+// that search. Nothing calls this, which is only here to be proved.
+pub fn no_remnant_is_skipped(
+  feed: Feed,
+  start: State,
+  end: State,
+  project: ProjectId,
+  id: RemnantId,
+) -> ProofOnly<Bool> {
+  proved require start.stock.is_numbered() and end.stock.follows(start.stock)
+  proved require feed.is_due(project, id, end.stock)
+  claim if succeeds { result }
+
+  search = feed.next_search(start) else return proof_only(true)
+  var finished = copy feed
+  finished.finish(search, end)
+  proof_only(
+    finished.is_due(project, id, end.stock) or (search.project.id == project and search.has(id))
+  )
+}
+
+pub fn Feed.mark_shown(edit self, id: RemnantId) {
+  claim every other: Int {
+    @shown.has(other) == (other == id or (old @shown).has(other))
+  }
+
+  @shown.add(id)
+}
 
 // ## Sales
 

@@ -35,5 +35,13 @@ pub State is saved_state.Stored {
     kept_offers_last =
       tx.keeps_rule("an offer is recorded before the sale, and kept until after it", offers_last)
     proved require kept_offers_last
+
+    // Searches go by number, so a remnant must never turn up among those that one has passed.
+    if not tx.skips_proof {
+      proved require after.stock.follows(before.stock)
+      proved require if before.stock.is_numbered() { after.stock.is_numbered() }
+    }
   }
 }
+
+pub proof fn a_new_stock_is_numbered() { claim State {}.stock.is_numbered() }

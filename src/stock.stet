@@ -31,6 +31,23 @@ pub fn Stock.is_sold(self, id: RemnantId) -> Bool { 1 <= id <= @last_id and not 
 
 pub fn Stock.sale_count(self) -> Int { @last_id - @for_sale.size() }
 
+pub spec fn Stock.is_numbered(self) -> Bool {
+  @last_id >= 0 and every id: Int {
+    if @for_sale.has(id) { 1 <= id <= @last_id }
+  }
+}
+
+// Whether this is `earlier` after any number of sales and new remnants.
+pub spec fn Stock.follows(self, earlier: Stock) -> Bool {
+  @last_id >= earlier.last_id and every id: Int {
+    if @for_sale.has(id) and id <= earlier.last_id { @for_sale.row(id) == earlier.for_sale.row(id) }
+  }
+}
+
+pub proof fn following_is_transitive(first: Stock, second: Stock, third: Stock) {
+  claim if second.follows(first) and third.follows(second) { third.follows(first) }
+}
+
 // Returns the first remnants for sale whose numbers are above `start`.
 pub fn Stock.next_after(self, start: RemnantId, count: Int) -> List<(RemnantId, Remnant)> {
   require 1 <= count <= max_for_sale
