@@ -62,9 +62,7 @@ fn catch_up(edit connection: Connection, edit feed: Feed) -> Bool {
   claim if succeeds and result { last Feed.next_search returned none }
 
   loop {
-    if feed.is_behind_on_sales(database.state()) {
-      for id in feed.take_sales(database.state()) { connection.send(replies.sold_line(id)) }
-    }
+    if feed.is_behind_on_sales(database.state()) { send_sales(edit connection, edit feed) }
 
     search = feed.next_search(database.state()) else return true
     if listener.is_stopping() {
@@ -79,6 +77,26 @@ fn catch_up(edit connection: Connection, edit feed: Feed) -> Bool {
 
     feed.finish(search, database.state())
   }
+}
+
+fn send_sales(edit connection: Connection, edit feed: Feed) {
+  // The feed won't return a sale twice, so each one that it returns has to be sent.
+  claim if succeeds {
+    any Feed.take_sales(_, _) returned ids {
+      every id in ids { has_sent("SOLD {id}\n") }
+    }
+  }
+
+  sold = feed.take_sales(database.state())
+  for at, id in sold {
+    invariant every done in sold[..at] { has_sent("SOLD {done}\n") }
+
+    connection.send(replies.sold_line(id))
+  }
+}
+
+spec fn has_sent(text: [u8]) -> Bool {
+  any Connection.send(_, bytes) returned _ { bytes == text }
 }
 
 fn send_offers(edit connection: Connection, edit feed: Feed, search: Search) {
@@ -110,9 +128,7 @@ fn send_offers(edit connection: Connection, edit feed: Feed, search: Search) {
 
 fn show(edit connection: Connection, edit feed: Feed, offer: Offer) {
   claim before Connection.send(_, _) { Feed.mark_shown(_, offer.remnant_id) called }
-  claim if succeeds {
-    any Connection.send(_, bytes) returned _ { bytes == replies.offer_lines(offer) }
-  }
+  claim if succeeds { has_sent(replies.offer_lines(offer)) }
 
   feed.mark_shown(offer.remnant_id)
   connection.send(replies.offer_lines(offer))

@@ -191,6 +191,22 @@ pub fn Feed.take_sales(edit self, state: State) -> List<RemnantId> {
     }
   }
 
+  // No later sale is written off: an offer is remembered until its sale, and only a sale that was
+  // returned counts as announced.
+  claim if succeeds {
+    every id: Int {
+      @shown.has(id) == ((old @shown).has(id) and not state.stock.is_sold(id))
+    }
+  }
+
+  claim if succeeds {
+    every id: Int {
+      if @announced.has(id) { result.has(id) or (old @announced).has(id) }
+    }
+  }
+
+  claim if succeeds { @sale_count == state.stock.sale_count() }
+
   offered = Set.of(state.offers.offered_to(state.roster.admit(@pass))).union(@shown)
   sold = offered.keys().filter(id => state.stock.is_sold(id))
   unheard = sold.filter(id => not @announced.has(id))
