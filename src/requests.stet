@@ -1,6 +1,10 @@
 // Parses a line into a request. README.md describes the protocol.
 import ./geometry { Length, Rect }
 import ./name { Name }
+import ./notation {
+  means_cloth, means_number, means_piece, means_pieces, means_publish, means_rect, means_size,
+  means_subscribe,
+}
 import ./rejection { Rejection }
 import ./sewing { Cloth, Piece }
 import ./stock { Remnant, RemnantId }
@@ -30,6 +34,35 @@ pub type StudentCommand =
   | acknowledge_sale(RemnantId)
 
 pub fn parse(line: [u8]) -> Request {
+  spec typed = line.word_list()
+
+  // A remnant or a project is just what was typed.
+  claim if succeeds and result is :for_staff(:publish(remnant)) { means_publish(typed, remnant) }
+
+  claim if succeeds and result is :for_student(:subscribe(name, pieces)) {
+    means_subscribe(typed, name, pieces)
+  }
+
+  // Neither is refused if it's well written and within the limits.
+  claim every remnant: Remnant {
+    if is_utf8(line) and means_publish(typed, remnant) and is_allowed(remnant.cloth) { succeeds }
+  }
+
+  claim every name: Name {
+    every pieces: List<Piece> {
+      if is_utf8(line) and means_subscribe(typed, name, pieces) and pieces.size <= 100 { succeeds }
+    }
+  }
+
+  // A sale has the number that was typed.
+  claim if succeeds and result is :for_staff(:sell(id)) {
+    typed.size == 2 and typed[0] == "SELL" and means_number(typed[1], id)
+  }
+
+  claim if succeeds and result is :for_student(:acknowledge_sale(id)) {
+    typed.size == 2 and typed[0] == "ACK" and means_number(typed[1], id)
+  }
+
   text = line.utf8() else fail Rejection.unknown
   words = text.words().list()
   match words {
@@ -65,6 +98,13 @@ fn parse_remnant_id(word: Str) -> RemnantId { word.parse_digits(10) else fail Re
 
 // Reads "400x450" as a width and a length.
 fn parse_size(word: Str) -> (Length, Length) {
+  claim if succeeds { means_size(word, result.0, result.1) }
+  claim every width: Length {
+    every length: Length {
+      if means_size(word, width, length) { succeeds }
+    }
+  }
+
   [width, length] = word.split('x').list() else fail Rejection.bad_size
   (parse_length(width), parse_length(length))
 }
@@ -74,7 +114,17 @@ fn parse_length(word: Str) -> Length {
   Length.of(number) else fail Rejection.bad_size
 }
 
+spec fn is_allowed(cloth: Cloth) -> Bool {
+  cloth.flaws.size <= 50
+    and every flaw in cloth.flaws { flaw.right <= cloth.width and flaw.bottom <= cloth.length }
+}
+
 fn parse_cloth(size: Str, print: Str, flaw_words: [Str]) -> Cloth {
+  claim if succeeds { means_cloth(size, print, flaw_words, result) }
+  claim every cloth: Cloth {
+    if means_cloth(size, print, flaw_words, cloth) and is_allowed(cloth) { succeeds }
+  }
+
   (width, length) = parse_size(size)
   is_one_way = match print {
     "one-way" => true
@@ -89,6 +139,16 @@ fn parse_cloth(size: Str, print: Str, flaw_words: [Str]) -> Cloth {
 
 // Reads "20x30@100,250", which is a size and then the position of the top left corner.
 fn parse_flaw(word: Str, cloth_width: Length, cloth_length: Length) -> Rect {
+  claim if succeeds {
+    means_rect(word, result) and result.right <= cloth_width and result.bottom <= cloth_length
+  }
+
+  claim every flaw: Rect {
+    if means_rect(word, flaw) and flaw.right <= cloth_width and flaw.bottom <= cloth_length {
+      succeeds
+    }
+  }
+
   [size, corner] = word.split('@').list() else fail Rejection.bad_flaw
   [x, y] = corner.split(',').list() else fail Rejection.bad_flaw
   (width, length) = parse_size(size)
@@ -99,12 +159,22 @@ fn parse_flaw(word: Str, cloth_width: Length, cloth_length: Length) -> Rect {
 }
 
 fn parse_pieces(words: [Str]) -> List<Piece> {
+  claim if succeeds { means_pieces(words, result) }
+  claim every pieces: List<Piece> {
+    if means_pieces(words, pieces) and pieces.size <= 100 { succeeds }
+  }
+
   if words.size > max_pieces { fail Rejection.too_many_pieces }
   words.map(word => parse_piece(word))
 }
 
 // Reads "strap:80x600:free". There's no default for the grain, since a wrong guess spoils a piece.
 fn parse_piece(word: Str) -> Piece {
+  claim if succeeds { means_piece(word, result) }
+  claim every piece: Piece {
+    if means_piece(word, piece) { succeeds }
+  }
+
   [name, size, grain] = word.split(':').list() else fail Rejection.bad_piece
   (width, length) = parse_size(size)
   follows_grain = match grain {

@@ -43,3 +43,5 @@ expect parse("PUBLISH Linen 9x9 plain") fails Rejection.bad_name
 expect parse("PUBLISH linen 9x9 oneway") fails Rejection.bad_print
 expect parse("PUBLISH linen 9x9") fails Rejection.arguments
 expect parse([0xff]) fails Rejection.unknown
+expect parse("PUBLISH linen 9x9 plain 2x2@0,-1") fails Rejection.bad_flaw
+expect parse("SELL linen") fails Rejection.no_remnant
