@@ -1,7 +1,8 @@
 // What the protocol's words mean, as README.md gives it. Only claims use these definitions, and
 // they call none of the code that reads or writes the words.
 import ./geometry { Rect }
-import ./sewing { Cloth, Piece }
+import ./offer { Offer }
+import ./sewing { Cloth, Cut, Piece }
 import ./stock { Remnant }
 
 pub spec fn means_number(word: [u8], number: Int) -> Bool {
@@ -15,7 +16,7 @@ pub spec fn means_size(word: [u8], width: Int, length: Int) -> Bool {
 }
 
 // X,Y
-spec fn means_corner(word: [u8], left: Int, top: Int) -> Bool {
+pub spec fn means_corner(word: [u8], left: Int, top: Int) -> Bool {
   parts = word.parts(',')
   parts.size == 2 and means_number(parts[0], left) and means_number(parts[1], top)
 }
@@ -56,6 +57,8 @@ pub spec fn means_remnant(words: [[u8]], remnant: Remnant) -> Bool {
     and means_cloth(words[1], words[2], words[3..], remnant.cloth)
 }
 
+// ## Requests
+
 pub spec fn means_publish(words: [[u8]], remnant: Remnant) -> Bool {
   words.size >= 1 and words[0] == "PUBLISH" and means_remnant(words[1..], remnant)
 }
@@ -65,4 +68,43 @@ pub spec fn means_subscribe(words: [[u8]], name: [u8], pieces: [Piece]) -> Bool 
     and words[0] == "SUBSCRIBE"
     and words[1] == name
     and means_pieces(words[2..], pieces)
+}
+
+// ## Offers
+
+// OFFER PROJECT NUMBER REMNANT
+pub spec fn means_heading(line: [u8], offer: Offer) -> Bool {
+  words = line.parts(' ')
+  words.size >= 3
+    and words[0] == "OFFER"
+    and words[1] == offer.project_name
+    and words[2] == signed_decimal(offer.remnant_id)
+    and means_remnant(words[3..], offer.remnant)
+}
+
+// CUT PIECE WIDTHxLENGTH@X,Y straight|turned
+pub spec fn means_cut(line: [u8], cut: Cut) -> Bool {
+  words = line.parts(' ')
+  words.size == 4
+    and words[0] == "CUT"
+    and words[1] == cut.piece.name
+    and means_rect(words[2], cut.place)
+    and words[3] == if cut.is_turned { "turned" } else { "straight" }
+}
+
+// A heading, a line for each cut, and END, each with a newline after it.
+pub spec fn means_offer(text: [u8], offer: Offer) -> Bool {
+  lines = text.parts('\n')
+  lines.size == offer.cuts.size + 3
+    and means_heading(lines[0], offer)
+    and (every at, cut in offer.cuts { means_cut(lines[at + 1], cut) })
+    and lines[lines.size - 2] == "END"
+    and lines[lines.size - 1].is_empty()
+}
+
+// A student can't read one line as two different cuts.
+pub proof fn a_cut_has_one_reading(line: [u8], first: Cut, second: Cut) {
+  require means_cut(line, first), means_cut(line, second)
+  claim first.piece.name == second.piece.name
+  claim first.place == second.place and first.is_turned == second.is_turned
 }
