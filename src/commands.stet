@@ -1,13 +1,18 @@
 // Carries out the commands of a client who has signed in. A write gets its reply only once it's on
 // disk.
 import server/rules
-import ./projects { Project }
+import ./offer_book { OfferBook }
+import ./projects { Project, Projects }
 import ./replies
 import ./requests { StaffCommand, StudentCommand }
 import ./roster { Pass }
 import ./state { database }
+import ./stock { Stock }
 
 pub fn run_for_staff(command: StaffCommand) -> Text {
+  claim before Stock.publish(_, remnant) { command == :publish(remnant) }
+  claim before Stock.sell(_, id) { command == :sell(id) }
+
   match command {
     :publish(remnant) => {
       id = database.change(rules.no_caller(), (state, _) => state.stock.publish(remnant))
@@ -36,6 +41,18 @@ pub fn run_for_staff(command: StaffCommand) -> Text {
 }
 
 pub fn run_for_student(pass: Pass, command: StudentCommand) -> Text {
+  claim before Projects.subscribe(_, student, name, project) {
+    student.name == pass.name and command == :subscribe(name, project.pieces)
+  }
+
+  claim before Projects.unsubscribe(_, student, name) {
+    student.name == pass.name and command == :unsubscribe(name)
+  }
+
+  claim before OfferBook.acknowledge_sale(_, student, id, _) {
+    student.name == pass.name and command == :acknowledge_sale(id)
+  }
+
   match command {
     :subscribe(name, pieces) => {
       database.change(rules.no_caller(), (state, tx) => {

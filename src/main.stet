@@ -9,8 +9,26 @@ import tasks
 import server/config
 import server/listener
 import server/saved_state
+import ./commands
+import ./offer_book { OfferBook }
+import ./projects { Projects }
+import ./roster { Roster }
+import ./session { Session }
 import ./state { database }
+import ./stock { Stock }
 import ./talk
+
+// There's no way round the claims on who may do what.
+claim never uses Stock.publish except [commands.run_for_staff]
+claim never uses Stock.sell except [commands.run_for_staff]
+claim never uses Roster.enroll except [commands.run_for_staff]
+claim never uses Roster.reissue except [commands.run_for_staff]
+claim never uses Projects.subscribe except [commands.run_for_student]
+claim never uses Projects.unsubscribe except [commands.run_for_student]
+claim never uses OfferBook.acknowledge_sale except [commands.run_for_student]
+claim never uses commands.run_for_staff except [Session.respond]
+claim never uses commands.run_for_student except [Session.respond]
+claim never uses Session.respond except [talk.handle_connection]
 
 data Options is cli.Cli {
   listen: net.Address,  // where staff and students connect

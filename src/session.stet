@@ -19,6 +19,15 @@ pub fn Session.respond(
   socket: net.Conn,
   staff_tokens: config.Tokens,
 ) -> Text {
+  // A command is run as it was given, and only for the client whom it's meant for.
+  claim before commands.run_for_staff(command) {
+    old self is :staff and request == :for_staff(command)
+  }
+
+  claim before commands.run_for_student(pass, command) {
+    old self is :student(feed) and identical(pass, feed.pass) and request == :for_student(command)
+  }
+
   match request {
     :ping => replies.ok
     :sign_in(credentials) => {
@@ -38,6 +47,14 @@ pub fn Session.respond(
 }
 
 fn sign_in(credentials: Credentials, socket: net.Conn, staff_tokens: config.Tokens) -> Session {
+  claim if succeeds and result is :staff {
+    credentials is :staff(token) and auth_throttle.verify_token_text(_, token, _) returned :valid(_)
+  }
+
+  claim if succeeds and result is :student(feed) {
+    credentials is :student(name, token) and identical(feed.pass, Pass(name, token))
+  }
+
   match credentials {
     :staff(token) => match auth_throttle.verify_token_text(socket, token, staff_tokens) {
       :valid(_) => :staff

@@ -1,8 +1,10 @@
 // Handles one connection: it reads each line, and sends the reply.
 import error
 import net
+import server/auth_throttle
 import server/config
 import server/listener
+import ./commands
 import ./delivery
 import ./rejection { Rejection }
 import ./replies
@@ -20,6 +22,9 @@ pub const options: listener.Options = listener.Options {
 }
 
 pub fn handle_connection(edit connection: listener.Connection, staff_tokens: config.Tokens) {
+  // Nobody acts as staff until this connection has given a staff token.
+  claim before commands.run_for_staff(_) { auth_throttle.verify_token_text returned :valid(_) }
+
   var session = Session.stranger
   loop {
     line = read_request(edit connection, edit session) catch Rejection(reason) {
