@@ -1,13 +1,14 @@
 // Carries out the commands of a client who has signed in. A write gets its reply only once it's on
 // disk.
 import server/rules
+import ./name { Name }
 import ./offer_book { OfferBook }
 import ./projects { Project, Projects }
 import ./replies
 import ./requests { StaffCommand, StudentCommand }
 import ./roster { Pass }
-import ./state { database }
-import ./stock { Stock }
+import ./state { State, database }
+import ./stock { RemnantId, Stock }
 
 pub fn run_for_staff(command: StaffCommand) -> Text {
   claim before Stock.publish(_, remnant) { command == :publish(remnant) }
@@ -56,31 +57,40 @@ pub fn run_for_student(pass: Pass, command: StudentCommand) -> Text {
   match command {
     :subscribe(name, pieces) => {
       database.change(rules.no_caller(), (state, tx) => {
-        project = Project { id: tx.new_id(), pieces }
-        state.projects.subscribe(state.roster.admit(pass), name, project)
+        subscribe(edit state, pass, name, Project { id: tx.new_id(), pieces })
       })
 
       replies.ok
     }
     :unsubscribe(name) => {
-      database.change(rules.no_caller(), (state, _) => {
-        state.projects.unsubscribe(state.roster.admit(pass), name)
-      })
+      database.change(rules.no_caller(), (state, _) => unsubscribe(edit state, pass, name))
 
       replies.ok
     }
     :acknowledge_sale(id) => {
-      database.change(rules.no_caller(), (state, _) => {
-        state.offers.acknowledge_sale(state.roster.admit(pass), id, state.stock)
-      })
+      database.change(rules.no_caller(), (state, _) => acknowledge_sale(edit state, pass, id))
 
       replies.ok
     }
-    :list_projects => {
-      state = database.state()
-      owned = state.projects.owned_by(state.roster.admit(pass))
-      owned.map(((name, project)) => replies.project_line(name, project.pieces)).join("")
-        + replies.ok
-    }
+    :list_projects => list_projects(database.state(), pass)
   }
+}
+
+// ## What each of a student's commands does with the state
+// privacy.stet proves things of these functions, so a command should use the state only in them.
+
+pub fn subscribe(edit state: State, pass: Pass, name: Name, project: Project) {
+  state.projects.subscribe(state.roster.admit(pass), name, project)
+}
+
+pub fn unsubscribe(edit state: State, pass: Pass, name: Name) {
+  state.projects.unsubscribe(state.roster.admit(pass), name)
+}
+
+pub fn acknowledge_sale(edit state: State, pass: Pass, id: RemnantId) {
+  state.offers.acknowledge_sale(state.roster.admit(pass), id, state.stock)
+}
+
+pub fn list_projects(state: State, pass: Pass) -> Text {
+  replies.project_lines(state.projects.owned_by(state.roster.admit(pass))) + replies.ok
 }

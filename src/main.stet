@@ -11,6 +11,7 @@ import server/listener
 import server/saved_state
 import ./commands
 import ./offer_book { OfferBook }
+import ./privacy
 import ./projects { Projects }
 import ./roster { Roster }
 import ./session { Session }

@@ -1,7 +1,8 @@
 // These tests run the real main on a simulated network, disk and clock.
 import tasks
 import server/scenarios {
-  checkpoint, close, power_loss, send_sigterm, set_disk_fault, start, wait, write_bytes,
+  checkpoint, close, count_writes_containing, power_loss, send_sigterm, set_disk_fault, start, wait,
+  write_bytes,
 }
 
 with scenarios
@@ -310,6 +311,50 @@ test "on a full disk a new offer waits, but sales are announced and requests ans
     expect send("ann", "PING") == "OK"
     set_disk_fault(:ok)
     expect receive("ann") == mat_offer(2)
+  })
+}
+
+// ## Privacy
+
+test "others hear exactly the same, whatever projects a student has" {
+  with_server(() => {
+    for name in ["ann", "anna"] { _ = enroll(name) }
+    for name in each([], ["mat"], ["tote"], List.filled_by(20, at => "mat-{at}")) {
+      expect send("anna", "SUBSCRIBE {name} gift:1x1:free") == "OK"
+    }
+
+    expect send("ann", "UNSUBSCRIBE tote") == "ERR no_project you have no project with that name"
+    expect send("ann", "{subscribe_mat}\nPROJECTS") == "OK\nPROJECT mat top:9x9:grain\nOK"
+    publish(1)
+    expect send("staff", "PUBLISH scrap 1x1 plain") == "OK 2"
+    expect receive("ann") == mat_offer(1)
+    expect send("ann", "ACK 2") == "ERR not_sold no remnant with that number has been sold"
+    expect send("staff", "SELL 2\nSTOCK") == "OK\nREMNANT 1 linen-1 9x9 plain\nOK"
+    expect send("ann", "ACK 2") == "OK"
+
+    for request in ["PROJECTS", "UNSUBSCRIBE tote", subscribe_mat, "ACK 2"] {
+      for client in ["staff", "stranger"] {
+        expect send(client, request) == "ERR students_only sign in with STUDENT to do that"
+      }
+    }
+
+    expect send("stranger", "STUDENT anna guess\nPROJECTS")
+      == "ERR bad_token that token isn't valid"
+  })
+}
+
+test "no token is saved or logged" {
+  with_server(() => {
+    since = checkpoint()
+    sign_in_staff("till")
+    first = token_in(send("till", "ENROLL ann"))
+    second = token_in(send("till", "REISSUE ann"))
+    expect send("ann", "STUDENT ann {first}").starts_with("ERR bad_token ")
+    expect send("ann", "STUDENT ann {second}") == "OK"
+    expect count_writes_containing("ann") > 0
+    for token in [first, second, staff_token] {
+      expect count_writes_containing(token) == 0 and not since.was_logged(token)
+    }
   })
 }
 

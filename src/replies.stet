@@ -6,6 +6,7 @@ import ./notation {
   means_size,
 }
 import ./offer { Offer }
+import ./projects { Project }
 import ./rejection { Rejection }
 import ./sewing { Cut, Piece }
 import ./stock { Remnant, RemnantId }
@@ -20,7 +21,11 @@ pub fn remnant_line(id: RemnantId, remnant: Remnant) -> Text {
   "REMNANT {id} {remnant_words(remnant)}\n"
 }
 
-pub fn project_line(name: Name, pieces: [Piece]) -> Text {
+pub fn project_lines(owned: [(Name, Project)]) -> Text {
+  owned.map(((name, project)) => project_line(name, project.pieces)).join("")
+}
+
+fn project_line(name: Name, pieces: [Piece]) -> Text {
   "PROJECT {name} {pieces.map(piece => piece_word(piece)).join(" ")}\n"
 }
 

@@ -1,0 +1,155 @@
+// Proves that nobody sees or changes a student's projects without their token. Nothing calls this
+// code.
+import ./commands
+import ./feed { Feed, Search }
+import ./name { Name }
+import ./projects { Project, ProjectId, Projects }
+import ./rejection { Rejection }
+import ./replies
+import ./requests { StudentCommand }
+import ./roster { Pass, Student }
+import ./state { State }
+
+type Outcome<T> = told(T) | refused(Rejection)
+
+// Does what `commands.run_for_student` does, with no store.
+fn run(edit state: State, pass: Pass, command: StudentCommand, new_id: ProjectId) -> Text {
+  match command {
+    :subscribe(name, pieces) =>
+      commands.subscribe(edit state, pass, name, Project { id: new_id, pieces })
+    :unsubscribe(name) => commands.unsubscribe(edit state, pass, name)
+    :acknowledge_sale(id) => commands.acknowledge_sale(edit state, pass, id)
+    :list_projects => return commands.list_projects(state, pass)
+  }
+
+  replies.ok
+}
+
+fn reply(
+  edit state: State,
+  pass: Pass,
+  command: StudentCommand,
+  new_id: ProjectId,
+) -> Outcome<Text> {
+  :told(run(edit state, pass, command, new_id) catch reason { return :refused(reason) })
+}
+
+fn next_search(state: State, feed: Feed) -> Outcome<Search?> {
+  :told(feed.next_search(state) catch reason { return :refused(reason) })
+}
+
+// The refusal is the same whatever is saved, and even if there's no such student.
+pub fn a_wrong_token_sees_and_changes_nothing(
+  edit state: State,
+  pass: Pass,
+  command: StudentCommand,
+  new_id: ProjectId,
+) -> ProofOnly<Bool> fails nothing {
+  claim result
+
+  if state.roster.accepts(pass) { return proof_only(true) }
+  outcome = reply(edit state, pass, command, new_id)
+  proof_only(outcome == :refused(:bad_token) and identical(state, old state))
+}
+
+pub fn a_command_leaves_others_alone(
+  edit state: State,
+  pass: Pass,
+  command: StudentCommand,
+  new_id: ProjectId,
+  other: Name,
+) -> ProofOnly<Bool> fails nothing {
+  claim result
+
+  if other == pass.name { return proof_only(true) }
+  _ = reply(edit state, pass, command, new_id)
+  proof_only(
+    every name: Name {
+      state.projects.rows.row((other, name)) == (old state).projects.rows.row((other, name))
+    }
+  )
+}
+
+// Whatever one student does, another gets the same reply or the same refusal.
+pub fn replies_give_nothing_away(
+  edit state: State,
+  owner: Pass,
+  secret: StudentCommand,
+  outsider: Pass,
+  probe: StudentCommand,
+  new_ids: [ProjectId; 3],
+) -> ProofOnly<Bool> fails nothing {
+  claim result
+
+  if outsider.name == owner.name { return proof_only(true) }
+  var unchanged = copy state
+  _ = reply(edit state, owner, secret, new_ids[0])
+  prove state.projects.count(outsider.name) == unchanged.projects.count(outsider.name)
+
+  prove identical(state.roster, unchanged.roster)
+  prove every name: Name {
+    state.projects.rows.has((outsider.name, name))
+      == unchanged.projects.rows.has((outsider.name, name))
+  }
+
+  prove every student: Student {
+    if student.name == outsider.name {
+      identical(state.projects.owned_by(student), unchanged.projects.owned_by(student))
+    }
+  } by {
+    same_rows_are_listed_alike(state.projects, unchanged.projects, student)
+  }
+
+  // allow(lost-edit): only the reply is wanted.
+  without = reply(edit unchanged, outsider, probe, new_ids[1])
+  with_secret = reply(edit state, outsider, probe, new_ids[2])
+  prove if probe is :unsubscribe(_) { identical(without, with_secret) }
+  prove if probe is :acknowledge_sale(_) { identical(without, with_secret) }
+  prove if probe is :subscribe(_, _) and not state.roster.accepts(outsider) {
+    identical(without, with_secret)
+  }
+
+  prove if probe is :subscribe(_, _) { (without is :told(_)) == (with_secret is :told(_)) }
+  prove if probe is :subscribe(_, _) {
+    (without is :refused(:exists)) == (with_secret is :refused(:exists))
+  }
+
+  prove if probe is :subscribe(_, _) { identical(without, with_secret) }
+  prove if probe is :list_projects { identical(without, with_secret) }
+  proof_only(identical(without, with_secret))
+}
+
+// Nor does it change the search that another's offers come from.
+pub fn searches_give_nothing_away(
+  edit state: State,
+  owner: Pass,
+  secret: StudentCommand,
+  outsider: Feed,
+  new_id: ProjectId,
+) -> ProofOnly<Bool> fails nothing {
+  claim result
+
+  if outsider.pass.name == owner.name { return proof_only(true) }
+  without = next_search(state, outsider)
+  _ = reply(edit state, owner, secret, new_id)
+  with_secret = next_search(state, outsider)
+  proof_only(identical(without, with_secret))
+}
+
+proof fn same_rows_are_listed_alike(first: Projects, second: Projects, student: Student) {
+  require every name: Name {
+    first.rows.row((student.name, name)) == second.rows.row((student.name, name))
+  }
+
+  claim identical(first.owned_by(student), second.owned_by(student))
+
+  prove every (name, project) in first.owned_by(student) {
+    second.owned_by(student).has((name, project))
+  }
+
+  prove every (name, project) in second.owned_by(student) {
+    first.owned_by(student).has((name, project))
+  }
+
+  same_members_sorted(first.owned_by(student), second.owned_by(student), (a, b) => a.0 < b.0)
+}
