@@ -64,3 +64,140 @@ test "larger projects are laid out when they need three quarters of the cloth" {
   var rng = random.new(each(0..100))
   expect lay_out(cut_up_square(edit rng, each(6, 10, 20, 50)), plain(1_150, 1_150)) is not none
 }
+
+// ## How many real fits are found on cloth with flaws or a one-way print
+
+data Job { pieces: List<Piece>, cloth: Cloth }
+
+// The distance between two rectangles, which is negative if they overlap.
+fn gap(a: Rect, b: Rect) -> Int {
+  max(max(a.left - b.right, b.left - a.right), max(a.top - b.bottom, b.top - a.bottom))
+}
+
+// Tries every position and turn of every piece. It shares no code with the packer.
+fn really_fits(pieces: [Piece], cloth: Cloth, taken: [Rect]) -> Bool {
+  piece = pieces.first() else return true
+  var sizes: List<(Length, Length)> = [(piece.width, piece.length)]
+  if not (piece.follows_grain or cloth.is_one_way) { sizes.push((piece.length, piece.width)) }
+  for (width, length) in sizes {
+    for left in 0..=cloth.width - width {
+      for top in 0..=cloth.length - length {
+        place = rect_at(left, top, width, length)
+        if cloth.flaws.any(flaw => gap(place, flaw) <= 0) { continue }
+        if taken.any(other => gap(place, other) < 0) { continue }
+        if really_fits(pieces[1..], cloth, taken + [place]) { return true }
+      }
+    }
+  }
+
+  false
+}
+
+// Draws a job that's small enough for `really_fits`, and may or may not have a layout.
+fn tiny_job(edit rng: random.Rng, piece_count: Int, flaw_count: Int, is_one_way: Bool) -> Job {
+  (width, length) = (6 + rng.below(5), 6 + rng.below(5))
+  flaws = List.filled_by(flaw_count, _ => rect_at(rng.below(width), rng.below(length), 1, 1))
+  pieces = List.filled_by(piece_count, _ => {
+    Piece { ..free(2 + rng.below(4), 2 + rng.below(4)), follows_grain: rng.below(2) == 0 }
+  })
+
+  Job { pieces, cloth: Cloth { width, length, is_one_way, flaws } }
+}
+
+test "at least 95% of the layouts that an exhaustive search finds are found, and no others" {
+  (piece_count, flaw_count, is_one_way) = (each(2..=4), each(0..=2), each(false, true))
+  var rng = random.new(1), real_count = 0, found_count = 0
+  for _ in 0..500 {
+    job = tiny_job(edit rng, piece_count, flaw_count, is_one_way)
+    is_real = really_fits(job.pieces, job.cloth, [])
+    is_found = lay_out(job.pieces, job.cloth) is not none
+    expect is_real or not is_found
+    if is_real { real_count += 1 }
+    if is_found { found_count += 1 }
+  }
+
+  expect 100 <= real_count < 500
+  expect found_count * 100 >= real_count * 95
+}
+
+// Divides a rectangle at random.
+fn plots(edit rng: random.Rng, whole: Rect, count: Int) -> List<Rect> {
+  var parts: List<Rect> = [whole]
+  while parts.size < count {
+    part = parts.remove(parts.find_max_by(each => each.area()) else panic("no parts"))
+    percent = 20 + rng.below(61)
+    if rng.below(2) == 0 {
+      x = part.left + part.width() * percent / 100
+      parts += [Rect { ..part, right: x }, Rect { ..part, left: x }]
+    } else {
+      y = part.top + part.length() * percent / 100
+      parts += [Rect { ..part, bottom: y }, Rect { ..part, top: y }]
+    }
+  }
+
+  parts
+}
+
+// Draws a layout first, and then scatters flaws on the cloth that it leaves, so the job is known to
+// fit. Each piece takes `percent` of its plot's width and length.
+fn planted_job(
+  edit rng: random.Rng,
+  piece_count: Int,
+  flaw_count: Int,
+  percent: Int,
+  is_one_way: Bool,
+) -> Job {
+  places = plots(edit rng, rect_at(0, 0, 1_000, 1_000), piece_count).map(plot => {
+    (width, length) = (plot.width() * percent / 100, plot.length() * percent / 100)
+    left = plot.left + rng.below(plot.width() - width + 1)
+    rect_at(left, plot.top + rng.below(plot.length() - length + 1), width, length)
+  })
+
+  var flaws = List<Rect>()
+  while flaws.size < flaw_count {
+    flaw = rect_at(rng.below(996), rng.below(996), 5, 5)
+    if places.all(place => gap(place, flaw) > 0) { flaws.push(flaw) }
+  }
+
+  var pieces = places.map(place => {
+    if rng.below(3) != 0 { return on_grain(place.width(), place.length()) }
+    if is_one_way {
+      free(place.width(), place.length())
+    } else {
+      free(place.length(), place.width())
+    }
+  })
+
+  rng.shuffle(edit pieces)
+  Job { pieces, cloth: Cloth { width: 1_000, length: 1_000, is_one_way, flaws } }
+}
+
+fn found_of_100(piece_count: Int, flaw_count: Int, percent: Int, is_one_way: Bool) -> Int {
+  var rng = random.new(1)
+  jobs =
+    List.filled_by(100, _ => planted_job(edit rng, piece_count, flaw_count, percent, is_one_way))
+  jobs.count(job => lay_out(job.pieces, job.cloth) is not none)
+}
+
+const piece_counts = [3, 6, 10, 20]
+
+// How many of 100 planted jobs the packer lays out today, for each of `piece_counts`. These are
+// floors, so raise them, and README.md's table, when it gets better.
+table Trial           | percent: Int | flaw_count: Int | on_plain: [Int; 4]   | on_one_way: [Int; 4] {
+  loose_with_10_flaws | 71           | 10              | [100, 100, 100, 100] | [100, 100, 100, 100]
+  loose_with_50_flaws | 71           | 50              | [99, 92, 98, 100]    | [99, 94, 92, 100]
+  snug_with_no_flaws  | 87           | 0               | [100, 100, 100, 100] | [100, 100, 99, 100]
+  snug_with_3_flaws   | 87           | 3               | [100, 99, 99, 100]   | [100, 100, 97, 100]
+  snug_with_10_flaws  | 87           | 10              | [100, 87, 72, 100]   | [100, 87, 68, 91]
+  snug_with_50_flaws  | 87           | 50              | [99, 94, 32, 0]      | [99, 96, 39, 0]
+  tight_with_no_flaws | 95           | 0               | [100, 98, 71, 21]    | [100, 100, 88, 21]
+  tight_with_3_flaws  | 95           | 3               | [99, 87, 38, 3]      | [99, 89, 47, 8]
+}
+
+test "no fewer planted layouts are found than before" {
+  (trial, is_one_way) = (each(Trial.all), each(false, true))
+  floors = if is_one_way { trial.on_one_way } else { trial.on_plain }
+  for at, piece_count in piece_counts {
+    expect found_of_100(piece_count, trial.flaw_count, trial.percent, is_one_way) >= floors[at]
+  }
+}
