@@ -1,4 +1,5 @@
 // These tests run the real main on a simulated network, disk and clock.
+import fake_net
 import tasks
 import server/scenarios {
   checkpoint, close, count_writes_containing, power_loss, send_sigterm, set_disk_fault, start, wait,
@@ -62,6 +63,20 @@ test "a write to a full disk is refused, and works once there's room" {
   })
 }
 
+test "after a failed sync the client is told that it's unsure, and a repeat publishes once" {
+  with_server(() => {
+    set_disk_fault(:error)
+    expect send("staff", "PUBLISH linen 9x9 plain")
+      == "ERR unsure that may or may not have been saved"
+    if each(false, true) { power_loss() }
+    set_disk_fault(:ok)
+    start([])
+    sign_in_staff("later")
+    _ = send("later", "PUBLISH linen 9x9 plain")
+    expect send("later", "STOCK") == "REMNANT 1 linen 9x9 plain\nOK"
+  })
+}
+
 test "a line that isn't a command closes the connection, and the lines after it aren't run" {
   with_server(() => {
     reply = write_bytes("staff", "HELO\nPUBLISH linen 9x9 plain\n", 1s)
@@ -90,6 +105,32 @@ test "only staff publish, sell, give out tokens and see the stock" {
     reply = write_bytes("stranger", "STAFF guess\nPING\n", 1s)
     expect reply.bytes() == "ERR bad_token that token isn't valid\n"
     expect reply.is_closed()
+  })
+}
+
+// Sends lines on a new connection from an Internet address, and returns all that comes back. A
+// scene's named connections are local, and so are never throttled.
+fn send_from(address: Str, lines: Str) -> Text {
+  fake_net.at(address)
+  socket = net.connect("127.0.0.1", scenarios.port) catch _ { panic("can't connect") }
+  expect Net.write(socket, "{lines}\n") is :sent
+  var heard = List<u8>()
+  while tasks.limit_waits(100ms, () => Net.read(socket, edit heard, 1_000)) is :ok(_) {}
+  heard.utf8_lossy().trim_end()
+}
+
+test "an address that keeps guessing is throttled for a while, which doesn't lock staff out" {
+  with_server(() => {
+    guess = "STAFF guess\nPING"
+    refusal = "ERR bad_token that token isn't valid"
+    for _ in 0..30 { expect send_from("8.0.0.1", guess) == refusal }
+    expect send_from("8.0.0.1", guess)
+      == "ERR throttled there have been too many wrong tokens, so try again later"
+
+    expect send_from("8.0.0.1", "STAFF {staff_token}\nPING") == "OK\nOK"
+    expect send_from("9.0.0.1", guess) == refusal
+    wait(2s)
+    expect send_from("8.0.0.1", guess) == refusal
   })
 }
 
