@@ -6,6 +6,7 @@ import server/listener { Connection, EndReason }
 import server/rules
 import ./feed { Feed, Search }
 import ./offer { Offer }
+import ./offer_book { OfferBook }
 import ./replies
 import ./roster { Pass }
 import ./state { database }
@@ -136,6 +137,14 @@ fn show(edit connection: Connection, edit feed: Feed, offer: Offer) {
 
 // Returns the remnants that are still for sale, once the offers of those are on disk.
 fn record_offers(pass: Pass, ids: List<RemnantId>) -> List<RemnantId> {
+  claim before OfferBook.record(_, student, offered, _) {
+    student.name == pass.name and offered == ids
+  }
+
+  claim if succeeds {
+    any OfferBook.record(_, _, _, _) returned saved { saved == result }
+  }
+
   database.change(rules.no_caller(), (state, _) => {
     state.offers.record(state.roster.admit(pass), ids, state.stock)
   })

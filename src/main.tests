@@ -430,6 +430,24 @@ test "a project and a remnant that arrive together make exactly one offer" {
   })
 }
 
+test "a request that races with a new token is carried out only if it gets OK" {
+  with_server(() => {
+    _ = enroll_with_mat("ann")
+    (heard, reissued) = simulate(
+      only: [],
+      () => tasks.all(() => send("ann", "UNSUBSCRIBE mat"), () => send("staff", "REISSUE ann")),
+    )
+
+    listed = send("phone", "STUDENT ann {token_in(reissued)}\nPROJECTS")
+    if heard == "OK\nBYE bad_token" {
+      expect listed == "OK\nOK"
+    } else {
+      expect heard == "BYE bad_token" or heard == "ERR bad_token that token isn't valid"
+      expect listed == "OK\nPROJECT mat top:9x9:grain\nOK"
+    }
+  })
+}
+
 // Signs in on a new connection, and returns the news that's waiting.
 fn news_at_sign_in(connection: Str, sign_in: Str) -> Text {
   heard = send(connection, sign_in)
