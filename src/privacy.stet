@@ -84,14 +84,9 @@ pub fn replies_give_nothing_away(
   if outsider.name == owner.name { return proof_only(true) }
   var unchanged = copy state
   _ = reply(edit state, owner, secret, new_ids[0])
+
+  // The outsider's reply comes from their own rows, which are the same in both states.
   prove state.projects.count(outsider.name) == unchanged.projects.count(outsider.name)
-
-  prove identical(state.roster, unchanged.roster)
-  prove every name: Name {
-    state.projects.rows.has((outsider.name, name))
-      == unchanged.projects.rows.has((outsider.name, name))
-  }
-
   prove every student: Student {
     if student.name == outsider.name {
       identical(state.projects.owned_by(student), unchanged.projects.owned_by(student))
@@ -103,19 +98,7 @@ pub fn replies_give_nothing_away(
   // allow(lost-edit): only the reply is wanted.
   without = reply(edit unchanged, outsider, probe, new_ids[1])
   with_secret = reply(edit state, outsider, probe, new_ids[2])
-  prove if probe is :unsubscribe(_) { identical(without, with_secret) }
-  prove if probe is :acknowledge_sale(_) { identical(without, with_secret) }
-  prove if probe is :subscribe(_, _) and not state.roster.accepts(outsider) {
-    identical(without, with_secret)
-  }
-
-  prove if probe is :subscribe(_, _) { (without is :told(_)) == (with_secret is :told(_)) }
-  prove if probe is :subscribe(_, _) {
-    (without is :refused(:exists)) == (with_secret is :refused(:exists))
-  }
-
-  prove if probe is :subscribe(_, _) { identical(without, with_secret) }
-  prove if probe is :list_projects { identical(without, with_secret) }
+  prove identical(without, with_secret) by { cases probe }
   proof_only(identical(without, with_secret))
 }
 
@@ -142,14 +125,6 @@ proof fn same_rows_are_listed_alike(first: Projects, second: Projects, student: 
   }
 
   claim identical(first.owned_by(student), second.owned_by(student))
-
-  prove every (name, project) in first.owned_by(student) {
-    second.owned_by(student).has((name, project))
-  }
-
-  prove every (name, project) in second.owned_by(student) {
-    first.owned_by(student).has((name, project))
-  }
 
   same_members_sorted(first.owned_by(student), second.owned_by(student), (a, b) => a.0 < b.0)
 }
