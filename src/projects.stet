@@ -61,5 +61,8 @@ pub fn Projects.owned_by(self, student: Student) -> List<(Name, Project)> {
 
   claim result.strictly_sorted((a, b) => a.0 < b.0)
 
-  @rows.all().under(student.name).to_list().map(((key, project)) => (key.1, project))
+  rows = @rows.all().under(student.name).to_list()
+  var owned = List<(Name, Project)>()
+  for (key, project) in take rows { owned.push((key.1, project)) }
+  owned
 }
