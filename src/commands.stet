@@ -14,6 +14,12 @@ pub fn run_for_staff(command: StaffCommand) -> Text {
   claim before Stock.publish(_, remnant) { command == :publish(remnant) }
   claim before Stock.sell(_, id) { command == :sell(id) }
 
+  // OK means that it was done.
+  claim if succeeds and command is :sell(_) { Stock.sell returned _ }
+  claim if succeeds and command is :publish(_) {
+    any Stock.publish(_, _) returned id { result == "OK {id}\n" }
+  }
+
   match command {
     :publish(remnant) => {
       id = database.change(rules.no_caller(), (state, _) => state.stock.publish(remnant))
@@ -54,6 +60,17 @@ pub fn run_for_student(pass: Pass, command: StudentCommand) -> Text {
     student.name == pass.name and command == :acknowledge_sale(id)
   }
 
+  claim if succeeds and command is :subscribe(_, _) { Projects.subscribe returned _ }
+
+  // Nothing is added to the replies that privacy.stet compares.
+  claim if succeeds {
+    if command is :list_projects {
+      any list_projects(_, asker) returned listing { identical(asker, pass) and result == listing }
+    } else {
+      result == replies.ok
+    }
+  }
+
   match command {
     :subscribe(name, pieces) => {
       database.change(rules.no_caller(), (state, tx) => {
@@ -64,12 +81,10 @@ pub fn run_for_student(pass: Pass, command: StudentCommand) -> Text {
     }
     :unsubscribe(name) => {
       database.change(rules.no_caller(), (state, _) => unsubscribe(edit state, pass, name))
-
       replies.ok
     }
     :acknowledge_sale(id) => {
       database.change(rules.no_caller(), (state, _) => acknowledge_sale(edit state, pass, id))
-
       replies.ok
     }
     :list_projects => list_projects(database.state(), pass)

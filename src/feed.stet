@@ -168,6 +168,8 @@ pub fn Feed.mark_shown(edit self, id: RemnantId) {
     @shown.has(other) == (other == id or (old @shown).has(other))
   }
 
+  claim identical(self, Feed { ..old self, shown: @shown })
+
   @shown.add(id)
 }
 
@@ -205,7 +207,17 @@ pub fn Feed.take_sales(edit self, state: State) -> List<RemnantId> {
     }
   }
 
+  // Nor is one returned again while it waits to be acknowledged.
+  claim if succeeds {
+    every id: Int {
+      if state.stock.is_sold(id) and state.offers.entries.has((@pass.name, id)) {
+        @announced.has(id)
+      }
+    }
+  }
+
   claim if succeeds { @sale_count == state.stock.sale_count() }
+  claim identical(@pass, old @pass) and identical(@searched_through, old @searched_through)
 
   offered = Set.of(state.offers.offered_to(state.roster.admit(@pass))).union(@shown)
   sold = offered.keys().filter(id => state.stock.is_sold(id))
