@@ -4,6 +4,7 @@
 - **Does a piece "touch" a flaw if it only shares an edge or a corner with it?** Taken as yes, so a piece stays at least 1 mm from a flaw. Two pieces may share an edge, which is one cut.
 - **May a piece that needn't follow the grain be turned on a one-way print?** Taken as no, since the print would run sideways on it.
 - **Is a student who is away offered a remnant?** They're offered it when they next sign in, if it's still for sale. They hear nothing of one that came and went meanwhile.
+- **How hard should the broker try?** "Several packing orders" is taken to allow a missed fit. It misses most where 10 or more pieces have little room among many flaws, as README.md's table shows.
 - **Who counts as a student, and who sells?** Staff enroll each student, and staff record each sale. An offer reserves nothing.
 
 ## Rules that must always hold
@@ -19,9 +20,12 @@
 - A student gets an offer for each project that fits a remnant, and each is laid out as if it had the remnant to itself. They get one `SOLD` for all of them.
 - If a connection breaks as an offer is sent, the student may hear of the sale of a remnant that they never saw.
 - A student may be signed in on several connections, and each gets the news. Rule 6 is about the order on one connection.
+- If a project is dropped or replaced on one connection, a search that's under way on another still sends its offers, which are for the old pieces.
 - No two remnants for sale have the same name, and nor do two of one student's projects. A sold remnant's name can be used again, but its number can't.
 - A remnant can't be edited or withdrawn. To correct one, sell it and publish it again.
 - A student can't be removed. To shut one out, reissue their token and don't hand it over.
 - A flaw has to lie wholly on its remnant. Flaws may overlap.
 - While nothing can be saved, new offers wait, and are tried again every 5 seconds. Replies and sales don't wait for them.
 - A blank line is ignored. An unknown command or a wrong token closes the connection, and so does a minute's silence before signing in.
+- After 30 wrong staff tokens, an Internet address gets one try every 2 seconds, and otherwise `ERR throttled`. Private addresses, and tokens of 16 bytes or more, are never throttled.
+- On a full server, a newcomer takes the place of someone who hasn't signed in and has been silent for 5 seconds, or else gets `BYE full`.
