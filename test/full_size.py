@@ -18,6 +18,7 @@ STAFF_TOKEN = "a-token-for-the-staff-in-tests"
 MAX_REMNANTS, MAX_FLAWS, MAX_PIECES = 2000, 50, 100
 PROJECT_COUNT = int(sys.argv[1]) if len(sys.argv) > 1 else 3
 CLASS_SIZE = 300
+DEVICE_COUNT = 20
 
 rng = random.Random(1)
 
@@ -26,6 +27,7 @@ class Client:
     def __init__(self, sign_in):
         self.socket = socket.create_connection(("127.0.0.1", PORT), timeout=120)
         self.input = self.socket.makefile()
+        self.sign_in = sign_in
         self.ask(sign_in)
 
     def read(self):
@@ -145,6 +147,36 @@ def a_large_class(staff):
         assert student.news() == [f"SOLD {number}"]
 
 
+def a_busy_student_on_many_connections(staff):
+    """Ann waits no longer for her offers than if the busy student had one connection."""
+    ann, busy = enroll(staff, "ann"), enroll(staff, "busy")
+    subscribe(ann, "mat", {"top": (9, 9, "grain")})
+
+    # Each piece fits and so does their area, but they never all do, so every order is tried.
+    pieces = {f"p{n}": (91 + n % 10, 91 + n // 10, "free") for n in range(MAX_PIECES)}
+    for project in range(20):
+        subscribe(busy, f"quilt-{project}", pieces)
+    flaws = " ".join(f"1x1@{n * 20},{500 + n * 37 % 50 * 10}" for n in range(MAX_FLAWS))
+    stock = [staff.ask(f"PUBLISH r{n} 1000x1000 plain {flaws}")[1] for n in range(800)]
+    assert ann.news().count("END") == len(stock)
+
+    def seconds_to_sign_in():
+        started = time.monotonic()
+        assert Client(ann.sign_in).news().count("END") == len(stock)
+        return time.monotonic() - started
+
+    beside_one = seconds_to_sign_in()
+    devices = [busy] + [Client(busy.sign_in) for _ in range(DEVICE_COUNT - 1)]
+    beside_many = seconds_to_sign_in()
+    assert beside_many < 3 * beside_one + 2, (beside_one, beside_many)
+
+    staff.ask("REISSUE busy")
+    assert all(device.read() == "BYE bad_token" for device in devices)
+    ann.ask("UNSUBSCRIBE mat")
+    for number in stock:
+        staff.ask(f"SELL {number}")
+
+
 def the_largest_projects_on_a_full_stock(staff):
     remnants = [random_remnant(number) for number in range(MAX_REMNANTS)]
     stock = {staff.ask(f"PUBLISH {remnant}")[1]: remnant for remnant in remnants}
@@ -172,7 +204,12 @@ def main():
     try:
         assert server.stdout.readline().startswith(b"listening on ")
         staff = Client(f"STAFF {STAFF_TOKEN}")
-        for case in [the_longest_request, a_large_class, the_largest_projects_on_a_full_stock]:
+        for case in [
+            the_longest_request,
+            a_large_class,
+            a_busy_student_on_many_connections,
+            the_largest_projects_on_a_full_stock,
+        ]:
             started = time.monotonic()
             case(staff)
             print(f"{case.__name__}: {time.monotonic() - started:.1f} s")
