@@ -9,7 +9,9 @@ import tasks
 import server/config
 import server/listener
 import server/saved_state
+import server/slots
 import ./commands
+import ./feed { Search }
 import ./offer_book { OfferBook }
 import ./privacy
 import ./projects { Projects }
@@ -30,6 +32,9 @@ claim never uses OfferBook.acknowledge_sale except [commands.run_for_student]
 claim never uses commands.run_for_staff except [Session.respond]
 claim never uses commands.run_for_student except [Session.respond]
 claim never uses Session.respond except [talk.handle_connection]
+
+// Packing is the only long work, and it always waits for its turn.
+claim before Search.run inside slots.run_when_free { true }
 
 data Options is cli.Cli {
   listen: net.Address,  // where staff and students connect
