@@ -4,6 +4,7 @@ import error
 import tasks
 import server/listener { Connection, EndReason }
 import server/rules
+import server/slots
 import ./feed { Feed, Search }
 import ./offer { Offer }
 import ./offer_book { OfferBook }
@@ -66,11 +67,6 @@ fn catch_up(edit connection: Connection, edit feed: Feed) -> Bool {
     if feed.is_behind_on_sales(database.state()) { send_sales(edit connection, edit feed) }
 
     search = feed.next_search(database.state()) else return true
-    if listener.is_stopping() {
-      connection.mark_idle()  // Otherwise the connection is reset, which can lose what was sent.
-      fail EndReason.draining
-    }
-
     send_offers(edit connection, edit feed, search) catch error.Error(failure) {
       Log.line("can't record an offer: {failure}")
       return false
@@ -118,13 +114,30 @@ fn send_offers(edit connection: Connection, edit feed: Feed, search: Search) {
   }
 
   connection.flush()
-  found = cores.compute(() => search.run()) else fail EndReason.aborted
+  found = run_in_turn(search, feed.pass) else {
+    connection.mark_idle()  // Otherwise the connection is reset, which can lose what was sent.
+    fail EndReason.draining
+  }
+
   if found.is_empty() { return }
 
   recorded = record_offers(feed.pass, found.map(offer => offer.remnant_id))
   for offer in found {
     if recorded.has(offer.remnant_id) { show(edit connection, edit feed, offer) }
   }
+}
+
+// A student's connections take turns, so however many there are, they use one core between them.
+// Returns none if the server is stopping.
+fn run_in_turn(search: Search, pass: Pass) -> List<Offer>? {
+  claim before slots.run_when_free(key, _, _, _, _) { key == "search for {pass.name}" }
+
+  try slots.run_when_free(
+    "search for {pass.name}",
+    () => if listener.is_stopping() { none } else { 1 },
+    forever,
+    () => cores.compute(() => search.run()),
+  )
 }
 
 fn show(edit connection: Connection, edit feed: Feed, offer: Offer) {
