@@ -65,16 +65,38 @@ def check_eviction():
         assert student.read() == "OFFER mat 1 linen 9x9 plain"
 
 
-def main():
+def enroll(name):
+    """Signs in as staff on a new connection, and returns the line that signs the student in."""
+    staff = Client()
+    assert (reply := staff.ask(f"STAFF {STAFF_TOKEN}")) == "OK", reply
+    return f"STUDENT {name} {staff.ask(f'ENROLL {name}').removeprefix('OK ')}"
+
+
+def check_others_get_in_beside(request):
+    crowd = [Client()]
+    while crowd[-1].ask(request) == "OK":
+        crowd.append(Client())
+    assert Client().ask(enroll("bo")) == "OK"
+
+
+def check_one_student_leaves_room():
+    check_others_get_in_beside(enroll("ann"))
+
+
+def check_strangers_leave_room():
+    check_others_get_in_beside("PING")
+
+
+def run_on_new_server(check):
     server = subprocess.Popen(
-        [os.environ["PROGRAM"], "--listen", f"127.0.0.1:{PORT}"],
+        [os.environ["PROGRAM"], "--listen", f"127.0.0.1:{PORT}", "--data", check.__name__],
         env={**os.environ, "STAFF_TOKENS": f"meg:{STAFF_TOKEN}"},
         stdout=subprocess.PIPE,
         preexec_fn=lambda: resource.setrlimit(resource.RLIMIT_NOFILE, (MAX_FILES, MAX_FILES)),
     )
     try:
         assert server.stdout.readline().startswith(b"listening on ")
-        check_eviction()
+        check()
         server.terminate()
         assert server.wait(20) == 0
     finally:
@@ -82,4 +104,5 @@ def main():
 
 
 if __name__ == "__main__":
-    main()
+    for check in [check_one_student_leaves_room, check_strangers_leave_room, check_eviction]:
+        run_on_new_server(check)
