@@ -14,6 +14,8 @@ pub table Rejection | explanation: Str {
   too_many_projects | "you have all the projects that you may, so unsubscribe one first"
   bad_token         | "that token isn't valid"
   throttled         | "there have been too many wrong tokens, so try again later"
+  too_many_sign_ins | "you have all the connections that you may, so close one first"
+  sign_in_first     | "the server is busy, so sign in with your first line"
   signed_in         | "you've already signed in"
   staff_only        | "sign in with STAFF to do that"
   students_only     | "sign in with STUDENT to do that"

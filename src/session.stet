@@ -8,9 +8,18 @@ import ./rejection { Rejection }
 import ./replies
 import ./requests { Credentials, Request }
 import ./roster { Pass }
+import ./seats { Party }
 import ./state { database }
 
 pub type Session = stranger | staff | student(Feed)
+
+pub fn Session.party(self) -> Party {
+  match self {
+    :stranger => :strangers
+    :staff => :staff
+    :student(feed) => :student(feed.pass.name)
+  }
+}
 
 // Returns the reply.
 pub fn Session.respond(

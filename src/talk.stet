@@ -9,6 +9,7 @@ import ./delivery
 import ./rejection { Rejection }
 import ./replies
 import ./requests
+import ./seats
 import ./session { Session }
 
 const max_line_size = 8_192
@@ -24,6 +25,11 @@ pub const options: listener.Options = listener.Options {
 pub fn handle_connection(edit connection: listener.Connection, staff_tokens: config.Tokens) {
   // Nobody acts as staff until this connection has given a staff token.
   claim before commands.run_for_staff(_) { auth_throttle.verify_token_text returned :valid(_) }
+
+  // After its first line, a client is served only in one of its party's seats.
+  claim before read_request(_, client) {
+    read_request never returned _ or last seats.assign(_, client.party(), _) returned _
+  }
 
   var session = Session.stranger
   loop {

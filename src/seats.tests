@@ -1,0 +1,27 @@
+// Takes seats on a server with 100 places, until the party is refused or has them all.
+fn take_all(party: Party) -> List<Seat?> {
+  var taken = List<Seat?>()
+  while taken.size < 100 {
+    var seat: Seat? = none
+    assign(edit seat, party, 100) catch _ { return taken }
+    taken.push(take seat)
+  }
+
+  taken
+}
+
+test "each party has its own share, whatever the others hold" {
+  parties: List<Party> = [:strangers, :student("ann"), :student("bo"), :staff]
+  shares = parties.map(party => take_all(party))
+  expect shares.map(share => share.size) == [50, 20, 20, 100]
+}
+
+test "a seat is kept until its holder signs in or leaves" {
+  var crowd = take_all(:strangers)
+  assign(edit crowd[0], :strangers, 100)
+  expect take_all(:strangers).is_empty()
+
+  assign(edit crowd[0], :student("ann"), 100)
+  _ = crowd.pop()
+  expect take_all(:strangers).size == 2 and take_all(:student("ann")).size == 19
+}
