@@ -29,3 +29,4 @@
 - A blank line is ignored. An unknown command or a wrong token closes the connection, and so does a minute's silence before signing in.
 - After 30 wrong staff tokens, an Internet address gets one try every 2 seconds, and otherwise `ERR throttled`. Private addresses, and tokens of 16 bytes or more, are never throttled.
 - On a full server, a newcomer takes the place of someone who hasn't signed in and has been silent for 5 seconds, or else gets `BYE full`.
+- Clients who have sent a line but not signed in may hold half of the server's places. Beyond that, a first line that doesn't sign in gets `ERR sign_in_first`. That closes the connection, and so does `ERR too_many_sign_ins`, for a student's 21st.

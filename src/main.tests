@@ -268,6 +268,21 @@ test "each of a student's connections follows the changes to their projects" {
   })
 }
 
+test "a student may be signed in on 20 connections, and on another once one closes" {
+  with_server(() => {
+    sign_in = enroll_with_mat("ann")
+    for device in 2..=20 { expect send("device-{device}", sign_in) == "OK" }
+    expect send("phone", "{sign_in}\nPROJECTS")
+      == "ERR too_many_sign_ins you have all the connections that you may, so close one first"
+
+    publish(1)
+    for device in 2..=20 { expect receive("device-{device}") == mat_offer(1) }
+    close("ann")
+    wait(1s)
+    expect send("tablet", sign_in) == "OK\n{mat_offer(1)}"
+  })
+}
+
 test "a new token ends the connections that used the old one" {
   with_server(() => {
     _ = enroll("ann")

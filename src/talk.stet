@@ -9,7 +9,7 @@ import ./delivery
 import ./rejection { Rejection }
 import ./replies
 import ./requests
-import ./seats
+import ./seats { Seat }
 import ./session { Session }
 
 const max_line_size = 8_192
@@ -31,20 +31,28 @@ pub fn handle_connection(edit connection: listener.Connection, staff_tokens: con
     read_request never returned _ or last seats.assign(_, client.party(), _) returned _
   }
 
-  var session = Session.stranger
+  places = options.effective_max_connections()
+  var session = Session.stranger, seat: Seat? = none
   loop {
     line = read_request(edit connection, edit session) catch Rejection(reason) {
       return connection.send("BYE {reason.name}\n")
     }
 
-    if line.trim().is_empty() { continue }
-    reply = session.respond(requests.parse(line), connection.socket, staff_tokens) catch e {
-      match e {
-        Rejection(reason) if reason.ends_connection() =>
-          return connection.send(replies.rejected(reason))
-        Rejection(reason) => replies.rejected(reason)
-        error.Error(failure) => report_failed_save(failure)
+    reply = if line.trim().is_empty() {
+      ""
+    } else {
+      session.respond(requests.parse(line), connection.socket, staff_tokens) catch e {
+        match e {
+          Rejection(reason) if reason.ends_connection() =>
+            return connection.send(replies.rejected(reason))
+          Rejection(reason) => replies.rejected(reason)
+          error.Error(failure) => report_failed_save(failure)
+        }
       }
+    }
+
+    seats.assign(edit seat, session.party(), places) catch reason {
+      return connection.send(replies.rejected(reason))
     }
 
     connection.send(reply)

@@ -3,6 +3,7 @@
 
 A simulated server has room for tens of thousands, so this gives a real one few file descriptors.
 """
+import itertools
 import os
 import resource
 import socket
@@ -13,6 +14,8 @@ PORT = int(os.environ["PORT"])
 STAFF_TOKEN = "a-token-for-the-staff-in-tests"
 MAX_FILES = 128
 IDLE_SECONDS = 5  # A full listener may evict a client who has been silent for this long.
+SIGN_IN_FIRST = "ERR sign_in_first the server is busy, so sign in with your first line"
+TOO_MANY_SIGN_INS = "ERR too_many_sign_ins you have all the connections that you may, so close one first"
 
 
 class Client:
@@ -28,63 +31,69 @@ class Client:
         return self.read()
 
 
-def connect_until_full(request):
-    """Returns the clients who got in before one was turned away."""
+def connect_until(refusal, requests):
+    """Sends each request on a new connection. Returns those that got in before the refusal."""
     clients = []
-    for _ in range(MAX_FILES):
+    for request in itertools.islice(requests, MAX_FILES):
         client = Client()
         reply = client.ask(request)
         if reply != "OK":
-            assert (reply, client.input.read()) == ("BYE full", ""), reply
+            assert (reply, client.input.read()) == (refusal, ""), reply
             return clients
         clients.append(client)
     raise AssertionError("nobody was turned away")
 
 
+def sign_in_staff():
+    staff = Client()
+    assert (reply := staff.ask(f"STAFF {STAFF_TOKEN}")) == "OK", reply
+    return staff
+
+
+def enroll(staff, name):
+    """Returns the line that signs the student in."""
+    return f"STUDENT {name} {staff.ask(f'ENROLL {name}').removeprefix('OK ')}"
+
+
 def check_eviction():
-    staff, ann = Client(), Client()
-    assert staff.ask(f"STAFF {STAFF_TOKEN}") == "OK"
-    sign_in = f"STUDENT ann {staff.ask('ENROLL ann').removeprefix('OK ')}"
-    assert ann.ask(sign_in) == "OK"
-    assert ann.ask("SUBSCRIBE mat top:9x9:grain") == "OK"
-    strangers = connect_until_full("PING")
+    staff = sign_in_staff()
+    sign_ins = iter([enroll(staff, f"student-{number}") for number in range(MAX_FILES)])
+    ann = Client()
+    assert ann.ask(next(sign_ins)) == "OK"
+    strangers = connect_until(SIGN_IN_FIRST, itertools.repeat("PING"))
     assert len(strangers) >= 10
+    early_students = connect_until("BYE full", sign_ins)
 
     # Students take the places of the idle strangers, though Ann and the staff have been idle longer.
     time.sleep(IDLE_SECONDS + 1)
-    students = connect_until_full(sign_in)
+    students = connect_until("BYE full", sign_ins)
     assert len(students) == len(strangers), (len(students), len(strangers))
     for stranger in strangers:
         assert stranger.input.read() == "BYE idle\n"
 
+    students += [ann, *early_students]
+    for student in students:
+        assert student.ask("SUBSCRIBE mat top:9x9:grain") == "OK"
+
     # Now that everyone has signed in, nobody makes room, however idle they are.
     time.sleep(IDLE_SECONDS + 1)
-    assert connect_until_full("PING") == []
+    assert connect_until("BYE full", ["PING"]) == []
     assert staff.ask("PUBLISH linen 9x9 plain") == "OK 1"
-    for student in [ann, *students]:
+    for student in students:
         assert student.read() == "OFFER mat 1 linen 9x9 plain"
 
 
-def enroll(name):
-    """Signs in as staff on a new connection, and returns the line that signs the student in."""
-    staff = Client()
-    assert (reply := staff.ask(f"STAFF {STAFF_TOKEN}")) == "OK", reply
-    return f"STUDENT {name} {staff.ask(f'ENROLL {name}').removeprefix('OK ')}"
-
-
-def check_others_get_in_beside(request):
-    crowd = [Client()]
-    while crowd[-1].ask(request) == "OK":
-        crowd.append(Client())
-    assert Client().ask(enroll("bo")) == "OK"
-
-
 def check_one_student_leaves_room():
-    check_others_get_in_beside(enroll("ann"))
+    devices = connect_until(TOO_MANY_SIGN_INS, itertools.repeat(enroll(sign_in_staff(), "ann")))
+    assert Client().ask(enroll(sign_in_staff(), "bo")) == "OK"
+    assert [device.ask("PING") for device in devices] == ["OK"] * 20
 
 
 def check_strangers_leave_room():
-    check_others_get_in_beside("PING")
+    strangers = connect_until(SIGN_IN_FIRST, itertools.repeat("PING"))
+    assert connect_until(SIGN_IN_FIRST, [""]) == connect_until(SIGN_IN_FIRST, ["SELL"]) == []
+    sign_in = enroll(sign_in_staff(), "bo")
+    assert Client().ask(sign_in) == strangers[0].ask(sign_in) == "OK"
 
 
 def run_on_new_server(check):
