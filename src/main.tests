@@ -517,6 +517,28 @@ test "a student who stops reading holds nobody up, and misses nothing" {
   })
 }
 
+test "a connection that's behind gets no more offers once their project or its token is replaced" {
+  with_server(() => {
+    sign_in = enroll("ann")
+    for id in 1..=16 {
+      expect send("staff", "PUBLISH linen-{id} 10x10 plain") == "OK {id}"
+    }
+
+    expect send("slow", sign_in) == "OK"
+    pieces = " {"p".repeat(40)}:1x1:free".repeat(100)
+    expect send("ann", "SUBSCRIBE quilt{pieces}").count("OFFER") == 16
+
+    if each(false, true) {
+      expect send("ann", "UNSUBSCRIBE quilt\nSUBSCRIBE quilt top:99x99:free") == "OK\nOK"
+    } else {
+      _ = token_in(send("staff", "REISSUE ann"))
+    }
+
+    // The network holds 64 KB, so the eleventh offer was on its way.
+    expect receive("slow").count("OFFER") == 11
+  })
+}
+
 test "a shutdown doesn't wait for the rest of a long search" {
   with_server(() => {
     for id in 1..=100 { publish(id) }
