@@ -141,6 +141,7 @@ fn run_in_turn(search: Search, pass: Pass) -> List<Offer>? {
 }
 
 fn show(edit connection: Connection, edit feed: Feed, offer: Offer) {
+  claim before Connection.send(_, _) { last Feed.may_show(_, offer, _) returned true }
   claim before Connection.send(_, _) { Feed.mark_shown(_, offer.remnant_id) called }
   claim if succeeds { has_sent(replies.offer_lines(offer)) }
 

@@ -163,6 +163,18 @@ pub fn no_remnant_is_skipped(
   )
 }
 
+// The student's project or token can be replaced while an offer waits to be sent.
+pub fn Feed.may_show(self, offer: Offer, state: State) -> Bool {
+  claim result
+    == (state.roster.accepts(@pass)
+      and state.projects.rows.row((@pass.name, offer.project_name)) is some(saved)
+      and saved.pieces == offer.pieces)
+
+  student = state.roster.admit(@pass) catch _ { return false }
+  project = state.projects.rows.get((student.name, offer.project_name)) else return false
+  project.pieces == offer.pieces
+}
+
 pub fn Feed.mark_shown(edit self, id: RemnantId) {
   claim every other: Int {
     @shown.has(other) == (other == id or (old @shown).has(other))
