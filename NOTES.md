@@ -18,9 +18,9 @@
 
 ## Other rules
 - A student gets an offer for each project that fits a remnant, and each is laid out as if it had the remnant to itself. They get one `SOLD` for all of them.
-- If a connection breaks as an offer is sent, the student may hear of the sale of a remnant that they never saw.
+- If a connection breaks or a project is dropped just as an offer is sent, the student may hear of the sale of a remnant that they never saw.
 - A student may be signed in on several connections, and each gets the news. Rule 6 is about the order on one connection.
-- If a project is dropped or replaced on one connection, a search that's under way on another still sends its offers, which are for the old pieces.
+- Once a project is dropped or replaced, no connection starts to send an offer for its old pieces. Earlier offers aren't withdrawn.
 - No two remnants for sale have the same name, and nor do two of one student's projects. A sold remnant's name can be used again, but its number can't.
 - A remnant can't be edited or withdrawn. To correct one, sell it and publish it again.
 - A student can't be removed. To shut one out, reissue their token and don't hand it over.

@@ -4,13 +4,14 @@ import error
 import tasks
 import server/listener { Connection, EndReason }
 import server/rules
+import server/saved_state { Database }
 import server/slots
 import ./feed { Feed, Search }
 import ./offer { Offer }
 import ./offer_book { OfferBook }
 import ./replies
 import ./roster { Pass }
-import ./state { database }
+import ./state { State, database }
 import ./stock { RemnantId }
 
 const retry_delay = 5s
@@ -141,10 +142,19 @@ fn run_in_turn(search: Search, pass: Pass) -> List<Offer>? {
 }
 
 fn show(edit connection: Connection, edit feed: Feed, offer: Offer) {
-  claim before Connection.send(_, _) { last Feed.may_show(_, offer, _) returned true }
-  claim before Connection.send(_, _) { Feed.mark_shown(_, offer.remnant_id) called }
-  claim if succeeds { has_sent(replies.offer_lines(offer)) }
+  // It's sent exactly if it's still current. Sending the one before may have taken a while.
+  claim before Feed.may_show(_, _, state) {
+    last Database<State>.state returned latest and identical(state, latest.value)
+  }
 
+  claim before Connection.send(_, _) { last Feed.may_show(_, offer, _) returned true }
+  claim if succeeds {
+    has_sent(replies.offer_lines(offer)) or Feed.may_show(_, offer, _) returned false
+  }
+
+  claim before Connection.send(_, _) { Feed.mark_shown(_, offer.remnant_id) called }
+
+  if not feed.may_show(offer, database.state()) { return }
   feed.mark_shown(offer.remnant_id)
   connection.send(replies.offer_lines(offer))
 }
