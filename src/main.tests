@@ -370,6 +370,27 @@ test "on a full disk a new offer waits, but sales are announced and requests ans
   })
 }
 
+// Leaves Ann with an offer of remnant 1 on record, and one of remnant 2 that waits for a retry.
+fn delay_an_offer() {
+  sign_in = enroll_with_mat("ann")
+  publish(1)
+  expect receive("ann") == mat_offer(1)
+  close("ann")
+  wait(1s)
+  publish(2)
+  set_disk_fault(:full)
+  expect send("ann", sign_in) == "OK"
+  set_disk_fault(:ok)
+}
+
+test "a sale isn't held up by an offer that waits for a retry" {
+  with_server(() => {
+    delay_an_offer()
+    expect send("staff", "SELL 1") == "OK"
+    expect write_bytes("ann", "", 1s).bytes() == "SOLD 1\n{mat_offer(2)}\n"
+  })
+}
+
 // ## Privacy
 
 test "others hear exactly the same, whatever projects a student has" {
