@@ -383,11 +383,46 @@ fn delay_an_offer() {
   set_disk_fault(:ok)
 }
 
-test "a sale isn't held up by an offer that waits for a retry" {
+type News = sale | new_token | offer
+
+test "each kind of news arrives on time, even during a wait for a retry or half a line" {
   with_server(() => {
     delay_an_offer()
-    expect send("staff", "SELL 1") == "OK"
-    expect write_bytes("ann", "", 1s).bytes() == "SOLD 1\n{mat_offer(2)}\n"
+    var delayed = "{mat_offer(1)}\n{mat_offer(2)}\n"
+    if each(false, true) {
+      expect write_bytes("ann", "", 6s).bytes() == delayed
+      delayed = ""
+    }
+
+    expect write_bytes("ann", each("", "PI"), 100ms).bytes() == ""
+    match each(News.all) {
+      :sale => {
+        expect send("staff", "SELL 1") == "OK"
+        expect write_bytes("ann", "", 1s).bytes()
+          == "SOLD 1\n{delayed.trim_prefix("{mat_offer(1)}\n")}"
+      }
+      :new_token => {
+        _ = token_in(send("staff", "REISSUE ann"))
+        expect write_bytes("ann", "", 1s).bytes() == "BYE bad_token\n"
+      }
+      :offer => {
+        publish(3)
+        limit = if delayed == "" { 1s } else { 6s }
+        expect write_bytes("ann", "", limit).bytes() == "{delayed}{mat_offer(3)}\n"
+      }
+    }
+  })
+}
+
+test "lines are read as usual while an offer waits for a retry" {
+  with_server(() => {
+    delay_an_offer()
+    set_disk_fault(:full)
+    expect write_bytes("ann", "PING\nPING\nPI", 1s).bytes() == "OK\nOK\n"
+    wait(6s)
+    expect send("ann", "NG\nPING") == "OK\nOK"
+    (size, goodbye) = each((2, "BYE idle\n"), (9_000, "BYE too_long\n"))
+    expect write_bytes("ann", "x".repeat(size), 40s).bytes() == goodbye
   })
 }
 
