@@ -25,7 +25,7 @@
 - A remnant can't be edited or withdrawn. To correct one, sell it and publish it again.
 - A student can't be removed. To shut one out, reissue their token and don't hand it over.
 - A flaw has to lie wholly on its remnant. Flaws may overlap.
-- While nothing can be saved, new offers wait, and are tried again every 5 seconds. Replies and sales don't wait for them.
+- While nothing can be saved, new offers wait, and can hold up the ones that are repeated at a sign-in. They're tried again every 5 seconds and at each request. Replies and sales are still sent.
 - A blank line is ignored. An unknown command or a wrong token closes the connection, and so does a minute's silence before signing in.
 - After 30 wrong staff tokens, an Internet address gets one try every 2 seconds, and otherwise `ERR throttled`. Private addresses, and tokens of 16 bytes or more, are never throttled.
 - On a full server, a newcomer takes the place of someone who hasn't signed in and has been silent for 5 seconds, or else gets `BYE full`.

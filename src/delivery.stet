@@ -1,7 +1,6 @@
 // Sends a student their news between requests.
 import cores
 import error
-import tasks
 import server/listener { Connection, EndReason }
 import server/rules
 import server/saved_state { Database }
@@ -15,7 +14,6 @@ import ./state { State, database }
 import ./stock { RemnantId }
 
 const retry_delay = 5s
-const never_woken = tasks.Notify.new()
 
 // Sends news as it comes up, until the student sends a line, and returns that line.
 pub fn send_news_until_request(
@@ -29,7 +27,7 @@ pub fn send_news_until_request(
       connection.mark_idle()
       connection.read_line_or(max_line_size, news.key, () => news.is_due())
     } else {
-      read_line_before_retry(edit connection, max_line_size)
+      read_line_before_retry(edit connection, feed, max_line_size)
     }
 
     line = request else continue
@@ -40,10 +38,20 @@ pub fn send_news_until_request(
   }
 }
 
-fn read_line_before_retry(edit connection: Connection, max_line_size: Int) -> List<u8>? {
+fn read_line_before_retry(
+  edit connection: Connection,
+  feed: Feed,
+  max_line_size: Int,
+) -> List<u8>? {
+  retry_at = Clock.monotonic() + retry_delay
+  news = database.watch(state => feed.has_urgent_news(state)) catch _ { fail EndReason.aborted }
   connection.mark_idle()
-  if connection.wait_for_input_or(never_woken, retry_delay, () => false) is not :input {
-    return none
+
+  // This is `read_line_or`, with a time limit. The extra byte may be the CR of the longest line.
+  while not connection.buffered().has('\n') and connection.buffered_size() <= max_line_size + 1 {
+    time_left = retry_at - Clock.monotonic()
+    :input =
+      connection.wait_for_more_input_or(news.key, time_left, () => news.is_due()) else return none
   }
 
   connection.read_line(max_line_size)

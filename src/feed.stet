@@ -34,9 +34,13 @@ pub fn Feed.new(pass: Pass) -> Feed {
   Feed { pass }
 }
 
-// It's news too that the student's token has been replaced.
 pub fn Feed.has_news(self, state: State) -> Bool {
-  @is_behind_on_sales(state) or ((@next_search(state) is not none) catch _ { true })
+  @has_urgent_news(state) or ((@next_search(state) is not none) catch _ { true })
+}
+
+// A sale or a new token can be told even while nothing can be saved.
+pub fn Feed.has_urgent_news(self, state: State) -> Bool {
+  @is_behind_on_sales(state) or not state.roster.accepts(@pass)
 }
 
 // ## Offers
