@@ -1,12 +1,13 @@
 // Carries out the commands of a client who has signed in. A write gets its reply only once it's on
 // disk.
 import server/rules
+import server/saved_state { Tx }
 import ./name { Name }
 import ./offer_book { OfferBook }
 import ./projects { Project, Projects }
 import ./replies
 import ./requests { StaffCommand, StudentCommand }
-import ./roster { Pass }
+import ./roster { Pass, Roster }
 import ./state { State, database }
 import ./stock { RemnantId, Stock }
 
@@ -18,6 +19,17 @@ pub fn run_for_staff(command: StaffCommand) -> Text {
   claim if succeeds and command is :sell(_) { Stock.sell returned _ }
   claim if succeeds and command is :publish(_) {
     any Stock.publish(_, _) returned id { result == "OK {id}\n" }
+  }
+
+  // The token that's handed out is the one that was saved, for that student.
+  claim if succeeds and command is :enroll(name) {
+    any Roster.enroll(_, student, token) returned _ { student == name and result == "OK {token}\n" }
+  }
+
+  claim if succeeds and command is :reissue(name) {
+    any Roster.reissue(_, student, token) returned _ {
+      student == name and result == "OK {token}\n"
+    }
   }
 
   match command {
@@ -60,7 +72,15 @@ pub fn run_for_student(pass: Pass, command: StudentCommand) -> Text {
     student.name == pass.name and command == :acknowledge_sale(id)
   }
 
+  // A project with an old one's id would skip the remnants that the old one was tried on.
+  claim before Projects.subscribe(_, _, _, project) {
+    any Tx.new_id(_) returned id { id == project.id }
+  }
+
+  // OK means that it was done.
   claim if succeeds and command is :subscribe(_, _) { Projects.subscribe returned _ }
+  claim if succeeds and command is :unsubscribe(_) { Projects.unsubscribe returned _ }
+  claim if succeeds and command is :acknowledge_sale(_) { OfferBook.acknowledge_sale returned _ }
 
   // Nothing is added to the replies that privacy.stet compares.
   claim if succeeds {

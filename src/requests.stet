@@ -43,14 +43,18 @@ pub fn parse(line: [u8]) -> Request {
     means_subscribe(typed, name, pieces)
   }
 
-  // Neither is refused if it's well written and within the limits.
+  // Neither is refused, or taken for another request, if it's well written and within the limits.
   claim every remnant: Remnant {
-    if is_utf8(line) and means_publish(typed, remnant) and is_allowed(remnant.cloth) { succeeds }
+    if is_utf8(line) and means_publish(typed, remnant) and is_allowed(remnant.cloth) {
+      succeeds and result is :for_staff(:publish(_))
+    }
   }
 
   claim every name: Name {
     every pieces: List<Piece> {
-      if is_utf8(line) and means_subscribe(typed, name, pieces) and pieces.size <= 100 { succeeds }
+      if is_utf8(line) and means_subscribe(typed, name, pieces) and pieces.size <= 100 {
+        succeeds and result is :for_student(:subscribe(_, _))
+      }
     }
   }
 

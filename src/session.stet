@@ -37,6 +37,15 @@ pub fn Session.respond(
     old self is :student(feed) and identical(pass, feed.pass) and request == :for_student(command)
   }
 
+  // The reply to a command is that command's own.
+  claim if succeeds and request is :for_staff(_) {
+    any commands.run_for_staff(_) returned reply { result == reply }
+  }
+
+  claim if succeeds and request is :for_student(_) {
+    any commands.run_for_student(_, _) returned reply { result == reply }
+  }
+
   match request {
     :ping => replies.ok
     :sign_in(credentials) => {
