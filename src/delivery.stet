@@ -71,6 +71,11 @@ fn catch_up(edit connection: Connection, edit feed: Feed) -> Bool {
   }
 
   claim if succeeds and result { last Feed.next_search returned none }
+  claim if succeeds and not result { send_offers failed }
+
+  // It always looks for sales, and sends them whenever it's behind.
+  claim Feed.is_behind_on_sales called
+  claim after Feed.is_behind_on_sales(_, _) returned true { send_sales called }
 
   loop {
     if feed.is_behind_on_sales(database.state()) { send_sales(edit connection, edit feed) }
@@ -90,6 +95,13 @@ fn send_sales(edit connection: Connection, edit feed: Feed) {
   claim if succeeds {
     any Feed.take_sales(_, _) returned ids {
       every id in ids { has_sent("SOLD {id}\n") }
+    }
+  }
+
+  // Nothing else is called sold.
+  claim before Connection.send(_, line) {
+    any Feed.take_sales(_, _) returned ids {
+      any id in ids { line == "SOLD {id}\n" }
     }
   }
 

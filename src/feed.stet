@@ -35,6 +35,12 @@ pub fn Feed.new(pass: Pass) -> Feed {
 }
 
 pub fn Feed.has_news(self, state: State) -> Bool {
+  // There's news exactly if the token was replaced, there was a sale, or a search is due.
+  claim result
+    == (not state.roster.accepts(@pass)
+      or @sale_count != state.stock.sale_count()
+      or @next_search(state) returns some(_))
+
   @has_urgent_news(state) or ((@next_search(state) is not none) catch _ { true })
 }
 
