@@ -147,17 +147,21 @@ def a_large_class(staff):
         assert student.news() == [f"SOLD {number}"]
 
 
+def start_a_long_search(staff, student):
+    """It takes about a minute, and finds nothing. Returns the numbers of its remnants."""
+    # Each piece fits and so does their area, but they never all do, so every order is tried.
+    pieces = {f"p{n}": (91 + n % 10, 91 + n // 10, "free") for n in range(MAX_PIECES)}
+    for project in range(20):
+        subscribe(student, f"quilt-{project}", pieces)
+    flaws = " ".join(f"1x1@{n * 20},{500 + n * 37 % 50 * 10}" for n in range(MAX_FLAWS))
+    return [staff.ask(f"PUBLISH r{n} 1000x1000 plain {flaws}")[1] for n in range(800)]
+
+
 def a_busy_student_on_many_connections(staff):
     """Ann waits no longer for her offers than if the busy student had one connection."""
     ann, busy = enroll(staff, "ann"), enroll(staff, "busy")
     subscribe(ann, "mat", {"top": (9, 9, "grain")})
-
-    # Each piece fits and so does their area, but they never all do, so every order is tried.
-    pieces = {f"p{n}": (91 + n % 10, 91 + n // 10, "free") for n in range(MAX_PIECES)}
-    for project in range(20):
-        subscribe(busy, f"quilt-{project}", pieces)
-    flaws = " ".join(f"1x1@{n * 20},{500 + n * 37 % 50 * 10}" for n in range(MAX_FLAWS))
-    stock = [staff.ask(f"PUBLISH r{n} 1000x1000 plain {flaws}")[1] for n in range(800)]
+    stock = start_a_long_search(staff, busy)
     assert ann.news().count("END") == len(stock)
 
     def seconds_to_sign_in():
@@ -175,6 +179,33 @@ def a_busy_student_on_many_connections(staff):
     ann.ask("UNSUBSCRIBE mat")
     for number in stock:
         staff.ask(f"SELL {number}")
+
+
+def sign_in_and_hang_up(sign_in, last_words):
+    """Returns whether the student got in."""
+    with socket.create_connection(("127.0.0.1", PORT), timeout=120) as connection:
+        connection.sendall(f"{sign_in}\n".encode() + last_words)
+        return connection.recv(3) == b"OK\n"
+
+
+def a_student_who_keeps_hanging_up(staff):
+    """Searches end for connections that have gone, but not for one that has only stopped sending."""
+    patient = enroll(staff, "restless")
+    stock = start_a_long_search(staff, patient)
+    patient.socket.sendall(b"PING\n")
+    patient.socket.shutdown(socket.SHUT_WR)
+
+    # Each round needs the seats that the one before it took.
+    for last_words in [b"", b"PING\n", b""]:
+        deadline = time.monotonic() + 60
+        for _ in range(DEVICE_COUNT - 1):
+            while not sign_in_and_hang_up(patient.sign_in, last_words):
+                assert time.monotonic() < deadline, "the student is locked out"
+                time.sleep(0.1)
+
+    for number in stock:
+        staff.ask(f"SELL {number}")
+    assert patient.input.read().lstrip("\n") == "OK\n"
 
 
 def the_largest_projects_on_a_full_stock(staff):
@@ -208,6 +239,7 @@ def main():
             the_longest_request,
             a_large_class,
             a_busy_student_on_many_connections,
+            a_student_who_keeps_hanging_up,
             the_largest_projects_on_a_full_stock,
         ]:
             started = time.monotonic()
