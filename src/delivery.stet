@@ -8,6 +8,7 @@ import server/slots
 import ./feed { Feed, Search }
 import ./offer { Offer }
 import ./offer_book { OfferBook }
+import ./presence { Presence }
 import ./replies
 import ./roster { Pass }
 import ./state { State, database }
@@ -72,6 +73,11 @@ fn catch_up(edit connection: Connection, edit feed: Feed) -> Bool {
 
   claim if succeeds and result { last Feed.next_search returned none }
   claim if succeeds and not result { send_offers failed }
+
+  // Between any two searches, it checks that the client is still there.
+  claim before send_offers(_, _, _) {
+    after send_offers(_, _, _) returned _ { Presence.confirm returned _ }
+  }
 
   // It always looks for sales, and sends them whenever it's behind.
   claim Feed.is_behind_on_sales called
