@@ -83,6 +83,7 @@ fn catch_up(edit connection: Connection, edit feed: Feed) -> Bool {
   claim Feed.is_behind_on_sales called
   claim after Feed.is_behind_on_sales(_, _) returned true { send_sales called }
 
+  var client = Presence()
   loop {
     if feed.is_behind_on_sales(database.state()) { send_sales(edit connection, edit feed) }
 
@@ -93,6 +94,7 @@ fn catch_up(edit connection: Connection, edit feed: Feed) -> Bool {
     }
 
     feed.finish(search, database.state())
+    client.confirm(edit connection)
   }
 }
 
