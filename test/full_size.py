@@ -147,13 +147,13 @@ def a_large_class(staff):
         assert student.news() == [f"SOLD {number}"]
 
 
-def start_a_long_search(staff, student):
-    """It takes about a minute, and finds nothing. Returns the numbers of its remnants."""
+def start_a_long_search(staff, student, flaw_count):
+    """It finds nothing, and each flaw slows it down. Returns the numbers of its remnants."""
     # Each piece fits and so does their area, but they never all do, so every order is tried.
     pieces = {f"p{n}": (91 + n % 10, 91 + n // 10, "free") for n in range(MAX_PIECES)}
     for project in range(20):
         subscribe(student, f"quilt-{project}", pieces)
-    flaws = " ".join(f"1x1@{n * 20},{500 + n * 37 % 50 * 10}" for n in range(MAX_FLAWS))
+    flaws = " ".join(f"1x1@{n * 20},{500 + n * 37 % 50 * 10}" for n in range(flaw_count))
     return [staff.ask(f"PUBLISH r{n} 1000x1000 plain {flaws}")[1] for n in range(800)]
 
 
@@ -161,7 +161,7 @@ def a_busy_student_on_many_connections(staff):
     """Ann waits no longer for her offers than if the busy student had one connection."""
     ann, busy = enroll(staff, "ann"), enroll(staff, "busy")
     subscribe(ann, "mat", {"top": (9, 9, "grain")})
-    stock = start_a_long_search(staff, busy)
+    stock = start_a_long_search(staff, busy, MAX_FLAWS)
     assert ann.news().count("END") == len(stock)
 
     def seconds_to_sign_in():
@@ -191,7 +191,7 @@ def sign_in_and_hang_up(sign_in, last_words):
 def a_student_who_keeps_hanging_up(staff):
     """Searches end for connections that have gone, but not for one that has only stopped sending."""
     patient = enroll(staff, "restless")
-    stock = start_a_long_search(staff, patient)
+    stock = start_a_long_search(staff, patient, 20)
     patient.socket.sendall(b"PING\n")
     patient.socket.shutdown(socket.SHUT_WR)
 
