@@ -32,6 +32,12 @@ test "another order is tried when the largest piece first doesn't work" {
   expect cuts[0].piece == on_grain(20, 100)
 }
 
+test "the smaller piece is tried first too, however the pieces are listed" {
+  (body, pocket) = (on_grain(800, 600), on_grain(600, 300))
+  cloth = plain(1_000, 1_000, [rect_at(245, 245, 10, 10)])
+  expect lay_out(each([pocket, body], [body, pocket]), cloth) is not none
+}
+
 test "the largest piece fits the largest cloth" {
   expect lay_out([free(100_000, 100_000)], plain(100_000, 100_000)) is not none
 }
