@@ -60,6 +60,12 @@ fn Order.rank(self, piece: Piece) -> (Int, Int) {
   }
 }
 
+// So a project is tried in several orders, unless all its pieces are the same size.
+pub proof fn either_piece_gets_to_go_first(first: Piece, second: Piece) {
+  require first.width != second.width or first.length != second.length
+  claim any order in Order.all { order.rank(first) < order.rank(second) }
+}
+
 // The lowest rank is the best.
 fn Fit.rank(self, place: Rect, opening: Rect) -> (Int, Int) {
   spare_width = opening.right - place.right
