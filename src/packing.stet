@@ -5,7 +5,7 @@ import ./geometry { Length, Rect }
 import ./sewing { Cloth, Cut, Piece }
 
 // Which pieces are placed first.
-type Order = largest | longest | widest | longest_side | grain_first | as_listed
+type Order = largest | longest | widest | longest_side | grain_first | as_listed | smallest
 
 // Which opening a piece goes in.
 type Fit = topmost | leftmost | snuggest
@@ -57,6 +57,7 @@ fn Order.rank(self, piece: Piece) -> (Int, Int) {
     :longest_side => (-max(piece.width, piece.length), -area(piece))
     :grain_first => (if piece.follows_grain { 0 } else { 1 }, -area(piece))
     :as_listed => (0, 0)
+    :smallest => (area(piece), piece.length)
   }
 }
 

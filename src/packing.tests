@@ -191,13 +191,13 @@ const piece_counts = [3, 6, 10, 20]
 // floors, so raise them, and README.md's table, when it gets better.
 table Trial           | percent: Int | flaw_count: Int | on_plain: [Int; 4]   | on_one_way: [Int; 4] {
   loose_with_10_flaws | 71           | 10              | [100, 100, 100, 100] | [100, 100, 100, 100]
-  loose_with_50_flaws | 71           | 50              | [99, 92, 98, 100]    | [99, 94, 92, 100]
-  snug_with_no_flaws  | 87           | 0               | [100, 100, 100, 100] | [100, 100, 99, 100]
-  snug_with_3_flaws   | 87           | 3               | [100, 99, 99, 100]   | [100, 100, 97, 100]
-  snug_with_10_flaws  | 87           | 10              | [100, 87, 72, 100]   | [100, 87, 68, 91]
+  loose_with_50_flaws | 71           | 50              | [100, 93, 98, 100]   | [100, 95, 92, 100]
+  snug_with_no_flaws  | 87           | 0               | [100, 100, 100, 100] | [100, 100, 100, 100]
+  snug_with_3_flaws   | 87           | 3               | [100, 99, 99, 100]   | [100, 100, 98, 100]
+  snug_with_10_flaws  | 87           | 10              | [100, 87, 72, 100]   | [100, 88, 69, 91]
   snug_with_50_flaws  | 87           | 50              | [99, 94, 32, 0]      | [99, 96, 39, 0]
   tight_with_no_flaws | 95           | 0               | [100, 98, 71, 21]    | [100, 100, 88, 21]
-  tight_with_3_flaws  | 95           | 3               | [99, 87, 38, 3]      | [99, 89, 47, 8]
+  tight_with_3_flaws  | 95           | 3               | [99, 88, 38, 3]      | [99, 91, 48, 8]
 }
 
 test "no fewer planted layouts are found than before" {
