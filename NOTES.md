@@ -4,7 +4,9 @@
 - **Does a piece "touch" a flaw if it only shares an edge or a corner with it?** Taken as yes, so a piece stays at least 1 mm from a flaw. Two pieces may share an edge, which is one cut.
 - **May a piece that needn't follow the grain be turned on a one-way print?** Taken as no, since the print would run sideways on it.
 - **Is a student who is away offered a remnant?** They're offered it when they next sign in, if it's still for sale. They hear nothing of one that came and went meanwhile.
-- **How hard should the broker try?** "Several packing orders" is taken to allow a missed fit. It misses most where 10 or more pieces have little room among many flaws, as README.md's table shows.
+- **How hard should the broker try?** "Several packing orders" is taken to allow a missed fit. It misses most where 10 or more pieces have little room among many flaws, as README.md's table shows. It also misses some exact fits, such as four pieces that wheel around a fifth. A fuller search would find more, and make sign-ins slower.
+- **Should a student be told that their offers are void when they drop or replace a project?** Taken as no. Their other connections aren't told of the change, so one may still show a layout of the old pieces. The alternative is a new kind of line.
+- **May the broker ever forget a sale that isn't acknowledged?** Taken as no. So a student who never sends `ACK` has a list that only grows, and each sale reads the whole list of everyone who's connected. With 300 students and 2,000 offers each, that takes 0.14 s. The alternative is to forget a sale after a term.
 - **Who counts as a student, and who sells?** Staff enroll each student, and staff record each sale. An offer reserves nothing.
 
 ## Rules that must always hold
