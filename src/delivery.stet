@@ -160,6 +160,7 @@ fn send_offers(edit connection: Connection, edit feed: Feed, search: Search) {
 // Returns none if the server is stopping.
 fn run_in_turn(search: Search, pass: Pass) -> List<Offer>? {
   claim before slots.run_when_free(key, _, _, _, _) { key == "search for {pass.name}" }
+  claim if result is some(found) { identical(found, search.run()) }
 
   try slots.run_when_free(
     "search for {pass.name}",
