@@ -547,6 +547,7 @@ test "whatever fails during a sale, the student hears of it exactly if it happen
     publish(1)
     expect receive("ann") == mat_offer(1)
     reply = simulate(() => send("staff", "SELL 1"))
+    if reply == "" { wait(30s) }  // A sale whose connection broke may still be on its way to disk.
 
     sign_in_staff("till")
     is_sold = send("till", "STOCK") == "OK"
