@@ -2,9 +2,11 @@
 // disk.
 import server/rules
 import server/saved_state { Tx }
+import ./holds { Timing }
 import ./name { Name }
 import ./offer_book { OfferBook }
 import ./projects { Project, Projects }
+import ./rejection { Rejection }
 import ./replies
 import ./requests { StaffCommand, StudentCommand }
 import ./roster { Pass, Roster }
@@ -46,6 +48,7 @@ pub fn run_for_staff(command: StaffCommand) -> Text {
       lines = state.stock.for_sale.all().map(row => replies.remnant_line(row.key(), row.value()))
       lines.join("") + replies.ok
     }
+    :list_holds => replies.place_lines(database.state().holds.all_places()) + replies.ok
     :enroll(name) => {
       token = roster.new_token()
       database.change(rules.no_caller(), (state, _) => state.roster.enroll(name, token))
@@ -59,7 +62,7 @@ pub fn run_for_staff(command: StaffCommand) -> Text {
   }
 }
 
-pub fn run_for_student(pass: Pass, command: StudentCommand) -> Text {
+pub fn run_for_student(pass: Pass, command: StudentCommand, hold_term: Duration) -> Text {
   claim before Projects.subscribe(_, student, name, project) {
     student.name == pass.name and command == :subscribe(name, project.pieces)
   }
@@ -84,10 +87,15 @@ pub fn run_for_student(pass: Pass, command: StudentCommand) -> Text {
 
   // Nothing is added to the replies that privacy.stet compares.
   claim if succeeds {
-    if command is :list_projects {
-      any list_projects(_, asker) returned listing { identical(asker, pass) and result == listing }
-    } else {
-      result == replies.ok
+    match command {
+      :list_projects => any list_projects(_, asker) returned listing {
+        identical(asker, pass) and result == listing
+      }
+      :list_holds => any list_holds(_, asker) returned listing {
+        identical(asker, pass) and result == listing
+      }
+      :hold(_) => any hold(_, _, _, _) returned reply { result == reply }
+      else => result == replies.ok
     }
   }
 
@@ -108,6 +116,17 @@ pub fn run_for_student(pass: Pass, command: StudentCommand) -> Text {
       replies.ok
     }
     :list_projects => list_projects(database.state(), pass)
+    :hold(id) => database.change(rules.no_caller(), (state, tx) => {
+      hold(edit state, pass, id, Timing { now: tx.now, term: hold_term })
+    })
+    :release(id) => {
+      database.change(rules.no_caller(), (state, tx) => {
+        leave_line(edit state, pass, id, Timing { now: tx.now, term: hold_term })
+      })
+
+      replies.ok
+    }
+    :list_holds => list_holds(database.state(), pass)
   }
 }
 
@@ -128,4 +147,22 @@ pub fn acknowledge_sale(edit state: State, pass: Pass, id: RemnantId) {
 
 pub fn list_projects(state: State, pass: Pass) -> Text {
   replies.project_lines(state.projects.owned_by(state.roster.admit(pass))) + replies.ok
+}
+
+pub fn hold(edit state: State, pass: Pass, id: RemnantId, timing: Timing) -> Text {
+  student = state.roster.admit(pass)
+  state.stock.check_for_sale(id)
+  if not state.offers.entries.has((student.name, id)) { fail Rejection.not_offered }
+  place = state.holds.join(student, id, timing)
+  "OK {place}\n"
+}
+
+pub fn leave_line(edit state: State, pass: Pass, id: RemnantId, timing: Timing) {
+  student = state.roster.admit(pass)
+  state.stock.check_for_sale(id)
+  state.holds.leave(student, id, timing)
+}
+
+pub fn list_holds(state: State, pass: Pass) -> Text {
+  replies.place_lines(state.holds.places_of(state.roster.admit(pass))) + replies.ok
 }

@@ -1,4 +1,4 @@
-// STAFF_TOKENS=NAME:TOKEN,… remnants --listen HOST:PORT [--data DIR]
+// STAFF_TOKENS=NAME:TOKEN,… remnants --listen HOST:PORT [--data DIR] [--hold-seconds N]
 //
 // A broker that offers each fabric remnant to the sewing students whose projects fit on it.
 // README.md describes the protocol.
@@ -36,18 +36,21 @@ claim never uses Session.respond except [talk.handle_connection]
 // Packing is the only long work, and it always waits for its turn.
 claim before Search.run inside slots.run_when_free { true }
 
+type HoldSeconds = Int where 1 <= it <= 2_592_000
+
 data Options is cli.Cli {
-  listen: net.Address,  // where staff and students connect
-  data: cli.File?,      // the folder that holds what's saved (data by default)
+  listen: net.Address,                  // where staff and students connect
+  data: cli.File?,                      // the folder that holds what's saved (data by default)
+  hold_seconds: HoldSeconds = 172_800,  // how long a hold lasts
 }
 
-fn serve(address: net.Address, staff_tokens: config.Tokens) {
+fn serve(address: net.Address, staff_tokens: config.Tokens, hold_term: Duration) {
   has_listened = listener.serve(
     address.host,
     address.port,
     talk.options,
     port => Console.line("listening on {address.line_with_port(port)}"),
-    connection => talk.handle_connection(edit connection, staff_tokens),
+    connection => talk.handle_connection(edit connection, staff_tokens, hold_term),
     talk.send_goodbye,
   )
   if not has_listened { tasks.quit(1) }
@@ -58,7 +61,8 @@ fn main() {
   options = cli.read<Options>("remnants")
   staff_tokens = config.tokens_from_env("STAFF_TOKENS")
   folder: Path = options.data?.path() else "data"
+  hold_term = Duration.from_seconds(options.hold_seconds)
   with saved_state.Store = database.open_in(folder) {
-    database.upkeep().run(() => serve(options.listen, staff_tokens))
+    database.upkeep().run(() => serve(options.listen, staff_tokens, hold_term))
   }
 }

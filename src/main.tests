@@ -1,9 +1,10 @@
 // These tests run the real main on a simulated network, disk and clock.
 import fake_net
 import tasks
+import time
 import server/scenarios {
-  checkpoint, close, count_writes_containing, power_loss, send_sigterm, set_disk_fault, start, wait,
-  write_bytes,
+  checkpoint, close, count_writes_containing, kill, power_loss, run_command, send_sigterm,
+  set_disk_fault, start, wait, write_bytes,
 }
 
 with scenarios
@@ -423,6 +424,149 @@ test "lines are read as usual while an offer waits for a retry" {
     expect send("ann", "NG\nPING") == "OK\nOK"
     (size, goodbye) = each((2, "BYE idle\n"), (9_000, "BYE too_long\n"))
     expect write_bytes("ann", "x".repeat(size), 40s).bytes() == goodbye
+  })
+}
+
+// ## Holds
+
+const subscribe_bag = "SUBSCRIBE bag body:400x400:grain"
+
+fn bag_offer(id: Int) -> Text {
+  "OFFER bag {id} linen-{id} 900x600 plain\nCUT body 400x400@0,0 straight\nEND"
+}
+
+// Publishes a remnant, and reads each of these students' offers of it.
+fn offer_to(students: [Str], id: Int) {
+  expect send("staff", "PUBLISH linen-{id} 900x600 plain") == "OK {id}"
+  for student in students { expect receive(student) == bag_offer(id) }
+}
+
+// Offers remnant 1 to Ann, Bo and Cy, but not to Di. Returns the line that signs each of them in.
+fn enroll_class() -> Map<Text, Text> {
+  var sign_ins = Map<Text, Text>()
+  for name in ["ann", "bo", "cy", "di"] {
+    sign_ins[name] = enroll(name)
+    project = if name == "di" { "SUBSCRIBE coat back:1000x1000:grain" } else { subscribe_bag }
+    expect send(name, project) == "OK"
+  }
+
+  offer_to(["ann", "bo", "cy"], 1)
+  sign_ins
+}
+
+// Puts Ann, Bo and Cy in line for remnant 1, and returns the TIME of Ann's hold.
+fn line_up() -> Text {
+  for at, name in ["ann", "bo", "cy"] { expect send(name, "HOLD 1").starts_with("OK {at + 1}") }
+  time_in(send("ann", "HOLDS"))
+}
+
+// Returns the code of an ERR that came with no other line.
+fn refusal(connection: Str, request: Str) -> Text {
+  reply = send(connection, request)
+  expect reply.starts_with("ERR ") and not reply.has('\n')
+  reply.words().list()[1]
+}
+
+fn server_time() -> Moment { Moment.from_ms(checkpoint().at) }
+
+// Returns the first TIME in these lines.
+fn time_in(lines: Str) -> Text {
+  word = lines.words().first_where(word => word.ends_with("Z")) else panic("there's no TIME")
+  expect word.size == "2027-01-10T14:00:00Z".size
+  word
+}
+
+fn moment_of(word: Str) -> Moment { time.parse(word) else panic("that isn't a TIME") }
+
+// Whether this TIME is that of a hold which began between `since` and now.
+fn is_term_after(word: Str, term: Duration, since: Moment) -> Bool {
+  since + term <= moment_of(word) < server_time() + term + 1s
+}
+
+test "students join a line in order, and each sees only their own place" {
+  with_server(() => {
+    _ = enroll_class()
+    since = server_time()
+    until = line_up()
+    expect is_term_after(until, 48h, since)
+    expect send("bo", "HOLD 1") == "OK 2" and send("ann", "HOLD 1") == "OK 1"
+    expect refusal("di", "HOLD 1") == "not_offered" and refusal("di", "HOLD 9") == "no_remnant"
+
+    expect send("staff", "HOLDS") == "PLACE 1 ann 1 {until}\nPLACE 1 bo 2\nPLACE 1 cy 3\nOK"
+    expect send("ann", "HOLDS") == "PLACE 1 ann 1 {until}\nOK"
+    expect send("bo", "HOLDS") == "PLACE 1 bo 2\nOK"
+    expect send("di", "HOLDS") == "OK"
+    expect refusal("stranger", "HOLDS") == "staff_only"
+    for client in ["staff", "stranger"] {
+      for request in ["HOLD 1", "RELEASE 1"] { expect refusal(client, request) == "students_only" }
+    }
+  })
+}
+
+test "someone who was only waiting may join again, and a line survives a crash" {
+  with_server(() => {
+    sign_ins = enroll_class()
+    until = line_up()
+    expect refusal("di", "RELEASE 1") == "not_in_line"
+    expect send("bo", "RELEASE 1") == "OK"
+    expect send("bo", "HOLD 1") == "OK 3"
+    expect send("cy", "UNSUBSCRIBE bag") == "OK"
+    _ = token_in(send("staff", "REISSUE bo"))
+
+    if each(false, true) { power_loss() } else { kill() }
+    start([])
+    sign_in_staff("till")
+    expect send("till", "HOLDS") == "PLACE 1 ann 1 {until}\nPLACE 1 cy 2\nPLACE 1 bo 3\nOK"
+    expect send("phone", sign_ins["ann"]) == "OK\n{bag_offer(1)}"
+  })
+}
+
+test "a student may be in five lines, and has one turn at each remnant" {
+  with_server(() => {
+    _ = enroll_class()
+    for id in 2..=7 { offer_to(["ann", "bo", "cy"], id) }
+    for id in 2..=6 { expect send("ann", "HOLD {id}").starts_with("OK 1") }
+    expect refusal("ann", "HOLD 7") == "too_many_holds"
+    expect send("ann", "HOLD 2") == "OK 1"
+    expect send("ann", "RELEASE 2") == "OK"
+    expect send("ann", "HOLD 7").starts_with("OK 1")
+    expect refusal("ann", "HOLD 2") == "had_turn"
+    expect send("staff", "SELL 2") == "OK"
+    expect receive("cy") == "SOLD 2"
+
+    // Waiting in a line counts too.
+    for id in 3..=7 { expect send("cy", "HOLD {id}") == "OK 2" }
+    expect refusal("cy", "HOLD 1") == "too_many_holds"
+  })
+}
+
+fn start_with_term(seconds: Int) {
+  start(["--listen", "127.0.0.1:8090", "--hold-seconds", "{seconds}"])
+}
+
+test "a new term is for the holds that begin from then on" {
+  with_server(() => {
+    sign_ins = enroll_class()
+    until = line_up()
+    seconds = each(60, 2_592_000)
+    start_with_term(seconds)
+    sign_in_staff("till")
+    expect time_in(send("till", "HOLDS")) == until
+
+    since = server_time()
+    _ = send("phone", "{sign_ins["ann"]}\nRELEASE 1")
+    listing = send("till", "HOLDS")
+    expect listing == "PLACE 1 bo 1 {time_in(listing)}\nPLACE 1 cy 2\nOK"
+    expect is_term_after(time_in(listing), Duration.from_seconds(seconds), since)
+  })
+}
+
+test "the server doesn't start with a term that's out of range" {
+  scenarios.run(main, autostart: false, settings: ["STAFF_TOKENS=meg:{staff_token}"], () => {
+    for seconds in ["0", "-1", "2592001", "1.5", "2h", "''", "99999999999999999999"] {
+      result = run_command("--listen 127.0.0.1:8090 --hold-seconds {seconds}")
+      expect result.exit_code == 2 and result.stderr.contains("--hold-seconds")
+    }
   })
 }
 

@@ -2,6 +2,7 @@
 // code.
 import ./commands
 import ./feed { Feed, Search }
+import ./holds { Timing }
 import ./name { Name }
 import ./projects { Project, ProjectId, Projects }
 import ./rejection { Rejection }
@@ -13,13 +14,22 @@ import ./state { State }
 type Outcome<T> = told(T) | refused(Rejection)
 
 // Does what `commands.run_for_student` does, with no store.
-fn run(edit state: State, pass: Pass, command: StudentCommand, new_id: ProjectId) -> Text {
+fn run(
+  edit state: State,
+  pass: Pass,
+  command: StudentCommand,
+  new_id: ProjectId,
+  timing: Timing,
+) -> Text {
   match command {
     :subscribe(name, pieces) =>
       commands.subscribe(edit state, pass, name, Project { id: new_id, pieces })
     :unsubscribe(name) => commands.unsubscribe(edit state, pass, name)
     :acknowledge_sale(id) => commands.acknowledge_sale(edit state, pass, id)
     :list_projects => return commands.list_projects(state, pass)
+    :hold(id) => return commands.hold(edit state, pass, id, timing)
+    :release(id) => commands.leave_line(edit state, pass, id, timing)
+    :list_holds => return commands.list_holds(state, pass)
   }
 
   replies.ok
@@ -30,8 +40,9 @@ fn reply(
   pass: Pass,
   command: StudentCommand,
   new_id: ProjectId,
+  timing: Timing,
 ) -> Outcome<Text> {
-  :told(run(edit state, pass, command, new_id) catch reason { return :refused(reason) })
+  :told(run(edit state, pass, command, new_id, timing) catch reason { return :refused(reason) })
 }
 
 fn next_search(state: State, feed: Feed) -> Outcome<Search?> {
@@ -44,11 +55,12 @@ pub fn a_wrong_token_sees_and_changes_nothing(
   pass: Pass,
   command: StudentCommand,
   new_id: ProjectId,
+  timing: Timing,
 ) -> ProofOnly<Bool> fails nothing {
   claim result
 
   if state.roster.accepts(pass) { return proof_only(true) }
-  outcome = reply(edit state, pass, command, new_id)
+  outcome = reply(edit state, pass, command, new_id, timing)
   proof_only(outcome == :refused(:bad_token) and identical(state, old state))
 }
 
@@ -57,12 +69,13 @@ pub fn a_command_leaves_others_alone(
   pass: Pass,
   command: StudentCommand,
   new_id: ProjectId,
+  timing: Timing,
   other: Name,
 ) -> ProofOnly<Bool> fails nothing {
   claim result
 
   if other == pass.name { return proof_only(true) }
-  _ = reply(edit state, pass, command, new_id)
+  _ = reply(edit state, pass, command, new_id, timing)
   proof_only(
     every name: Name {
       state.projects.rows.row((other, name)) == (old state).projects.rows.row((other, name))
@@ -70,7 +83,12 @@ pub fn a_command_leaves_others_alone(
   )
 }
 
-// Whatever one student does, another gets the same reply or the same refusal.
+fn is_about_lines(command: StudentCommand) -> Bool {
+  command is :hold(_) | :release(_) | :list_holds
+}
+
+// Whatever one student does, another gets the same reply or the same refusal, unless both of their
+// commands are about lines.
 pub fn replies_give_nothing_away(
   edit state: State,
   owner: Pass,
@@ -78,12 +96,14 @@ pub fn replies_give_nothing_away(
   outsider: Pass,
   probe: StudentCommand,
   new_ids: [ProjectId; 3],
+  timing: Timing,
 ) -> ProofOnly<Bool> fails nothing {
   claim result
 
   if outsider.name == owner.name { return proof_only(true) }
+  if is_about_lines(secret) and is_about_lines(probe) { return proof_only(true) }
   var unchanged = copy state
-  _ = reply(edit state, owner, secret, new_ids[0])
+  _ = reply(edit state, owner, secret, new_ids[0], timing)
 
   // The outsider's reply comes from their own rows, which are the same in both states.
   prove state.projects.count(outsider.name) == unchanged.projects.count(outsider.name)
@@ -96,8 +116,8 @@ pub fn replies_give_nothing_away(
   }
 
   // allow(lost-edit): only the reply is wanted.
-  without = reply(edit unchanged, outsider, probe, new_ids[1])
-  with_secret = reply(edit state, outsider, probe, new_ids[2])
+  without = reply(edit unchanged, outsider, probe, new_ids[1], timing)
+  with_secret = reply(edit state, outsider, probe, new_ids[2], timing)
   prove identical(without, with_secret) by { cases probe }
   proof_only(identical(without, with_secret))
 }
@@ -109,12 +129,13 @@ pub fn searches_give_nothing_away(
   secret: StudentCommand,
   outsider: Feed,
   new_id: ProjectId,
+  timing: Timing,
 ) -> ProofOnly<Bool> fails nothing {
   claim result
 
   if outsider.pass.name == owner.name { return proof_only(true) }
   without = next_search(state, outsider)
-  _ = reply(edit state, owner, secret, new_id)
+  _ = reply(edit state, owner, secret, new_id, timing)
   with_secret = next_search(state, outsider)
   proof_only(identical(without, with_secret))
 }

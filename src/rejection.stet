@@ -24,6 +24,10 @@ pub table Rejection | explanation: Str {
   no_remnant        | "no remnant has that number"
   not_sold          | "no remnant with that number has been sold"
   sold              | "that remnant has been sold"
+  not_offered       | "you haven't been offered that remnant"
+  had_turn          | "you've had your turn at that remnant"
+  too_many_holds    | "you're in all the lines that you may be, so release one first"
+  not_in_line       | "you aren't in that remnant's line"
 }
 
 // The client may be speaking another protocol or guessing tokens, so its later lines mustn't be

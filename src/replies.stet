@@ -1,5 +1,7 @@
 // Writes the lines that the server sends. Remnants and pieces are written as they are in requests.
+import time
 import ./geometry { Length, Rect }
+import ./holds { Place }
 import ./name { Name }
 import ./notation {
   means_corner, means_cut, means_heading, means_offer, means_piece, means_rect, means_remnant,
@@ -28,6 +30,15 @@ pub fn project_lines(owned: [(Name, Project)]) -> Text {
 fn project_line(name: Name, pieces: [Piece]) -> Text {
   "PROJECT {name} {pieces.map(piece => piece_word(piece)).join(" ")}\n"
 }
+
+pub fn place_lines(places: [Place]) -> Text { places.map(place => place_line(place)).join("") }
+
+fn place_line(place: Place) -> Text {
+  ending = if place.lapses_at is some(moment) { " {time_word(moment)}" } else { "" }
+  "PLACE {place.remnant_id} {place.student} {place.number}{ending}\n"
+}
+
+fn time_word(moment: Moment) -> Text { time.Timestamp.of(moment).format_fixed(0) }
 
 pub fn sold_line(id: RemnantId) -> Text { "SOLD {id}\n" }
 

@@ -17,6 +17,7 @@ pub type Request =
   | sign_in(Credentials)
   | for_staff(StaffCommand)
   | for_student(StudentCommand)
+  | list_holds  // This is for staff and students alike.
 
 pub type Credentials = staff(token: Text) | student(name: Name, token: Text)
 
@@ -24,6 +25,7 @@ pub type StaffCommand =
   | publish(Remnant)
   | sell(RemnantId)
   | list_stock
+  | list_holds
   | enroll(Name)
   | reissue(Name)
 
@@ -32,6 +34,9 @@ pub type StudentCommand =
   | unsubscribe(project: Name)
   | list_projects
   | acknowledge_sale(RemnantId)
+  | hold(RemnantId)
+  | release(RemnantId)
+  | list_holds
 
 pub fn parse(line: [u8]) -> Request {
   spec typed = line.word_list()
@@ -86,6 +91,9 @@ pub fn parse(line: [u8]) -> Request {
     ["UNSUBSCRIBE", name] => :for_student(:unsubscribe(parse_name(name)))
     ["PROJECTS"] => :for_student(:list_projects)
     ["ACK", id] => :for_student(:acknowledge_sale(parse_remnant_id(id)))
+    ["HOLD", id] => :for_student(:hold(parse_remnant_id(id)))
+    ["RELEASE", id] => :for_student(:release(parse_remnant_id(id)))
+    ["HOLDS"] => :list_holds
     [word, ..] if is_command(word) => fail Rejection.arguments
     else => fail Rejection.unknown
   }
@@ -93,7 +101,7 @@ pub fn parse(line: [u8]) -> Request {
 
 fn is_command(word: Str) -> Bool {
   word is "PING" | "STAFF" | "STUDENT" | "PUBLISH" | "SELL" | "STOCK" | "ENROLL" | "REISSUE"
-    | "SUBSCRIBE" | "UNSUBSCRIBE" | "PROJECTS" | "ACK"
+    | "SUBSCRIBE" | "UNSUBSCRIBE" | "PROJECTS" | "ACK" | "HOLD" | "RELEASE" | "HOLDS"
 }
 
 fn parse_name(word: Str) -> Name { Name.of(word) else fail Rejection.bad_name }

@@ -27,23 +27,29 @@ pub fn Session.respond(
   request: Request,
   socket: net.Conn,
   staff_tokens: config.Tokens,
+  hold_term: Duration,
 ) -> Text {
   // A command is run as it was given, and only for the client whom it's meant for.
   claim before commands.run_for_staff(command) {
-    old self is :staff and request == :for_staff(command)
+    old self is :staff
+      and (request == :for_staff(command) or (request is :list_holds and command is :list_holds))
   }
 
-  claim before commands.run_for_student(pass, command) {
-    old self is :student(feed) and identical(pass, feed.pass) and request == :for_student(command)
+  claim before commands.run_for_student(pass, command, _) {
+    old self is :student(feed)
+      and identical(pass, feed.pass)
+      and (request == :for_student(command) or (request is :list_holds and command is :list_holds))
   }
 
   // The reply to a command is that command's own.
-  claim if succeeds and request is :for_staff(_) {
+  claim if succeeds
+      and (request is :for_staff(_) or (request is :list_holds and old self is :staff)) {
     any commands.run_for_staff(_) returned reply { result == reply }
   }
 
-  claim if succeeds and request is :for_student(_) {
-    any commands.run_for_student(_, _) returned reply { result == reply }
+  claim if succeeds
+      and (request is :for_student(_) or (request is :list_holds and old self is not :staff)) {
+    any commands.run_for_student(_, _, _) returned reply { result == reply }
   }
 
   match request {
@@ -59,7 +65,12 @@ pub fn Session.respond(
     }
     :for_student(command) => {
       :student(feed) = self else fail Rejection.students_only
-      commands.run_for_student(feed.pass, command)
+      commands.run_for_student(feed.pass, command, hold_term)
+    }
+    :list_holds => match self {
+      :stranger => fail Rejection.staff_only
+      :staff => commands.run_for_staff(:list_holds)
+      :student(feed) => commands.run_for_student(feed.pass, :list_holds, hold_term)
     }
   }
 }

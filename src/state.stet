@@ -1,6 +1,7 @@
 // The stored data, and the rules that every change to it has to follow.
 import server/saved_state
 import server/store
+import ./holds { Holds }
 import ./offer_book { OfferBook }
 import ./projects { Projects }
 import ./roster { Roster }
@@ -11,6 +12,7 @@ pub data State {
   roster: Roster = Roster(),
   projects: Projects = Projects(),
   offers: OfferBook = OfferBook(),
+  holds: Holds = Holds(),
 }
 
 pub State is store.Tables

@@ -106,7 +106,11 @@ pub fn Stock.sell(edit self, id: RemnantId) {
   // Connections only look for sales when this count changes.
   claim @sale_count() == (old self).sale_count() + if succeeds { 1 } else { 0 }
 
+  @check_for_sale(id)
+  @for_sale.remove(id)
+}
+
+pub fn Stock.check_for_sale(self, id: RemnantId) {
   if @is_sold(id) { fail Rejection.sold }
   if not @for_sale.has(id) { fail Rejection.no_remnant }
-  @for_sale.remove(id)
 }

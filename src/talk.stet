@@ -22,7 +22,11 @@ pub const options: listener.Options = listener.Options {
   memory_per_connection: 1 << 20,  // A search for the largest project holds most of this.
 }
 
-pub fn handle_connection(edit connection: listener.Connection, staff_tokens: config.Tokens) {
+pub fn handle_connection(
+  edit connection: listener.Connection,
+  staff_tokens: config.Tokens,
+  hold_term: Duration,
+) {
   // Nobody acts as staff until this connection has given a staff token.
   claim before commands.run_for_staff(_) { auth_throttle.verify_token_text returned :valid(_) }
 
@@ -41,7 +45,7 @@ pub fn handle_connection(edit connection: listener.Connection, staff_tokens: con
     reply = if line.trim().is_empty() {
       ""
     } else {
-      session.respond(requests.parse(line), connection.socket, staff_tokens) catch e {
+      session.respond(requests.parse(line), connection.socket, staff_tokens, hold_term) catch e {
         match e {
           Rejection(reason) if reason.ends_connection() =>
             return connection.send(replies.rejected(reason))

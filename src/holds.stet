@@ -1,0 +1,90 @@
+// The line for each remnant. The student in place 1 holds it, and the others wait.
+import server/store
+import ./name { Name }
+import ./rejection { Rejection }
+import ./roster { Student }
+import ./stock { RemnantId }
+
+const max_lines_per_student = 5
+
+// When a change is made, and how long a hold lasts if it begins then.
+pub data Timing { now: Moment, term: Duration }
+
+fn Timing.lapse_time(self) -> Moment { (@now + @term).round_up(1s) }
+
+pub data Line { students: List<Name>, lapses_at: Moment } where not students.is_empty()
+
+pub fn Line.holder(self) -> Name { @students[0] }
+
+// The record of a hold that ended other than by a sale.
+pub data Release {}
+
+pub type Holds {
+  pub readonly lines: store.Table<RemnantId, Line> = store.Table(),
+  pub readonly releases: store.Table<(Name, RemnantId), Release> = store.Table(),
+}
+
+pub Holds is store.Tables
+
+pub fn Holds.new() -> Holds { Holds {} }
+
+// ## Places
+
+// Only the holder's place has a time.
+pub data Place { remnant_id: RemnantId, student: Name, number: Int, lapses_at: Moment? }
+
+fn Line.place(self, id: RemnantId, at: Int) -> Place {
+  lapses_at = if at == 0 { some(@lapses_at) } else { none }
+  Place { remnant_id: id, student: @students[at], number: at + 1, lapses_at }
+}
+
+// They're in order of remnant, and then of place.
+pub fn Holds.all_places(self) -> List<Place> {
+  var places = List<Place>()
+  for (id, line) in @lines.all().to_list() {
+    for at in 0..line.students.size { places.push(line.place(id, at)) }
+  }
+
+  places
+}
+
+pub fn Holds.places_of(self, student: Student) -> List<Place> {
+  @lines.all().to_list().filter_map(((id, line)) => {
+    line.students.find(student.name).map(at => line.place(id, at))
+  })
+}
+
+// ## Joining and leaving
+
+// Returns the student's place.
+pub fn Holds.join(edit self, student: Student, id: RemnantId, timing: Timing) -> Int {
+  line = @lines.get(id)
+  if line is some(joined) and joined.students.find(student.name) is some(at) { return at + 1 }
+  if @releases.has((student.name, id)) { fail Rejection.had_turn }
+  if @places_of(student).size >= max_lines_per_student { fail Rejection.too_many_holds }
+
+  longer = match line {
+    some(ahead) => Line { ..ahead, students: ahead.students + [student.name] }
+    none => Line { students: [student.name], lapses_at: timing.lapse_time() }
+  }
+
+  @lines.put(id, longer)
+  longer.students.size
+}
+
+pub fn Holds.leave(edit self, student: Student, id: RemnantId, timing: Timing) {
+  line = @lines.get(id) else fail Rejection.not_in_line
+  at = line.students.find(student.name) else fail Rejection.not_in_line
+  if at == 0 { return @pass_on(id, line, timing) }
+  @lines.put(id, Line { ..line, students: line.students[..at] + line.students[at + 1..] })
+}
+
+// Ends the holder's turn, and begins the next student's.
+fn Holds.pass_on(edit self, id: RemnantId, line: Line, timing: Timing) {
+  @releases.put((line.holder(), id), Release {})
+  if line.students.size == 1 {
+    @lines.remove(id)
+  } else {
+    @lines.put(id, Line { students: line.students[1..], lapses_at: timing.lapse_time() })
+  }
+}
