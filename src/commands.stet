@@ -13,12 +13,12 @@ import ./roster { Pass, Roster }
 import ./state { State, database }
 import ./stock { RemnantId, Stock }
 
-pub fn run_for_staff(command: StaffCommand) -> Text {
+pub fn run_for_staff(command: StaffCommand, hold_term: Duration) -> Text {
   claim before Stock.publish(_, remnant) { command == :publish(remnant) }
-  claim before Stock.sell(_, id) { command == :sell(id) }
+  claim before Stock.sell(_, id) { command is :sell(asked, _) and asked == id }
 
   // OK means that it was done.
-  claim if succeeds and command is :sell(_) { Stock.sell returned _ }
+  claim if succeeds and command is :sell(_, _) { Stock.sell returned _ }
   claim if succeeds and command is :publish(_) {
     any Stock.publish(_, _) returned id { result == "OK {id}\n" }
   }
@@ -39,8 +39,15 @@ pub fn run_for_staff(command: StaffCommand) -> Text {
       id = database.change(rules.no_caller(), (state, _) => state.stock.publish(remnant))
       "OK {id}\n"
     }
-    :sell(id) => {
-      database.change(rules.no_caller(), (state, _) => state.stock.sell(id))
+    :sell(id, buyer) => {
+      database.change(rules.no_caller(), (state, _) => sell(edit state, id, buyer))
+      replies.ok
+    }
+    :release(id, holder) => {
+      database.change(rules.no_caller(), (state, tx) => {
+        release(edit state, id, holder, Timing { now: tx.now, term: hold_term })
+      })
+
       replies.ok
     }
     :list_stock => {
@@ -60,6 +67,18 @@ pub fn run_for_staff(command: StaffCommand) -> Text {
       "OK {token}\n"
     }
   }
+}
+
+fn sell(edit state: State, id: RemnantId, buyer: Name?) {
+  state.stock.check_for_sale(id)
+  if buyer is some(name) and not state.roster.has(name) { fail Rejection.no_student }
+  state.holds.end_for_sale(id, buyer)
+  state.stock.sell(id)
+}
+
+fn release(edit state: State, id: RemnantId, holder: Name, timing: Timing) {
+  state.stock.check_for_sale(id)
+  state.holds.release(holder, id, timing)
 }
 
 pub fn run_for_student(pass: Pass, command: StudentCommand, hold_term: Duration) -> Text {

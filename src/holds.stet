@@ -79,6 +79,20 @@ pub fn Holds.leave(edit self, student: Student, id: RemnantId, timing: Timing) {
   @lines.put(id, Line { ..line, students: line.students[..at] + line.students[at + 1..] })
 }
 
+// ## Ending a hold
+
+pub fn Holds.release(edit self, holder: Name, id: RemnantId, timing: Timing) {
+  line = @lines.get(id) else fail Rejection.not_holder
+  if line.holder() != holder { fail Rejection.not_holder }
+  @pass_on(id, line, timing)
+}
+
+pub fn Holds.end_for_sale(edit self, id: RemnantId, buyer: Name?) {
+  line = @lines.get(id) else return
+  if buyer != some(line.holder()) { fail Rejection.held }
+  @lines.remove(id)
+}
+
 // Ends the holder's turn, and begins the next student's.
 fn Holds.pass_on(edit self, id: RemnantId, line: Line, timing: Timing) {
   @releases.put((line.holder(), id), Release {})

@@ -540,6 +540,61 @@ test "a student may be in five lines, and has one turn at each remnant" {
   })
 }
 
+test "only staff end another's hold, and a held remnant is sold only to its holder" {
+  with_server(() => {
+    _ = enroll_class()
+    until = line_up()
+    expect refusal("staff", "SELL 1") == "held" and refusal("staff", "SELL 1 bo") == "held"
+    expect refusal("staff", "SELL 1 zed") == "no_student"
+    for name in ["bo", "zed"] { expect refusal("staff", "RELEASE 1 {name}") == "not_holder" }
+    for client in ["di", "ann", "stranger"] {
+      for request in ["RELEASE 1 ann", "SELL 1 ann"] {
+        expect refusal(client, request) == "staff_only"
+      }
+    }
+
+    expect send("staff", "STOCK") == "REMNANT 1 linen-1 900x600 plain\nOK"
+    expect time_in(send("staff", "HOLDS")) == until
+    for name in ["ann", "bo", "cy", "di"] { expect receive(name) == "" }
+
+    expect send("staff", "SELL 1 ann") == "OK"
+    for name in ["ann", "bo", "cy"] { expect receive(name) == "SOLD 1" }
+    expect receive("di") == ""
+    expect send("staff", "HOLDS") == "OK"
+  })
+}
+
+test "when staff release a hold the next begins, and a repeat doesn't end that one" {
+  with_server(() => {
+    _ = enroll_class()
+    _ = line_up()
+    wait(10s)
+    since = server_time()
+    expect send("staff", "RELEASE 1 ann") == "OK"
+    until = time_in(send("staff", "HOLDS"))
+    expect is_term_after(until, 48h, since)
+    expect refusal("ann", "HOLD 1") == "had_turn"
+    expect refusal("staff", "RELEASE 1 ann") == "not_holder"
+    expect send("staff", "HOLDS") == "PLACE 1 bo 1 {until}\nPLACE 1 cy 2\nOK"
+  })
+}
+
+test "an unheld remnant sells to any student, and a bad number is the first thing refused" {
+  with_server(() => {
+    _ = enroll_class()
+    expect refusal("staff", "RELEASE 1 ann") == "not_holder"
+    expect refusal("staff", "SELL 1 zed") == "no_student"
+    expect send("staff", "SELL 1 di") == "OK"
+    expect receive("bo") == "SOLD 1"
+    for (id, code) in [(1, "sold"), (0, "no_remnant"), (2, "no_remnant")] {
+      for word in ["SELL", "RELEASE"] { expect refusal("staff", "{word} {id} zed") == code }
+      for name in ["bo", "di"] {
+        for word in ["HOLD", "RELEASE"] { expect refusal(name, "{word} {id}") == code }
+      }
+    }
+  })
+}
+
 fn start_with_term(seconds: Int) {
   start(["--listen", "127.0.0.1:8090", "--hold-seconds", "{seconds}"])
 }

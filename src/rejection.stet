@@ -28,6 +28,8 @@ pub table Rejection | explanation: Str {
   had_turn          | "you've had your turn at that remnant"
   too_many_holds    | "you're in all the lines that you may be, so release one first"
   not_in_line       | "you aren't in that remnant's line"
+  held              | "that remnant is held, so it's sold only to its holder"
+  not_holder        | "that student doesn't hold that remnant"
 }
 
 // The client may be speaking another protocol or guessing tokens, so its later lines mustn't be

@@ -23,7 +23,8 @@ pub type Credentials = staff(token: Text) | student(name: Name, token: Text)
 
 pub type StaffCommand =
   | publish(Remnant)
-  | sell(RemnantId)
+  | sell(id: RemnantId, buyer: Name?)
+  | release(id: RemnantId, holder: Name)
   | list_stock
   | list_holds
   | enroll(Name)
@@ -63,9 +64,11 @@ pub fn parse(line: [u8]) -> Request {
     }
   }
 
-  // A sale has the number that was typed.
-  claim if succeeds and result is :for_staff(:sell(id)) {
-    typed.size == 2 and typed[0] == "SELL" and means_number(typed[1], id)
+  // A sale has the number and the buyer that were typed.
+  claim if succeeds and result is :for_staff(:sell(id, buyer)) {
+    (if buyer is some(name) { typed.size == 3 and typed[2] == name } else { typed.size == 2 })
+      and typed[0] == "SELL"
+      and means_number(typed[1], id)
   }
 
   claim if succeeds and result is :for_student(:acknowledge_sale(id)) {
@@ -82,7 +85,9 @@ pub fn parse(line: [u8]) -> Request {
       remnant = Remnant { name: parse_name(name), cloth: parse_cloth(size, print, words[4..]) }
       :for_staff(:publish(remnant))
     }
-    ["SELL", id] => :for_staff(:sell(parse_remnant_id(id)))
+    ["SELL", id] => :for_staff(:sell(parse_remnant_id(id), none))
+    ["SELL", id, buyer] => :for_staff(:sell(parse_remnant_id(id), parse_name(buyer)))
+    ["RELEASE", id, holder] => :for_staff(:release(parse_remnant_id(id), parse_name(holder)))
     ["STOCK"] => :for_staff(:list_stock)
     ["ENROLL", name] => :for_staff(:enroll(parse_name(name)))
     ["REISSUE", name] => :for_staff(:reissue(parse_name(name)))

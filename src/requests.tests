@@ -45,3 +45,8 @@ expect parse("PUBLISH linen 9x9") fails Rejection.arguments
 expect parse([0xff]) fails Rejection.unknown
 expect parse("PUBLISH linen 9x9 plain 2x2@0,-1") fails Rejection.bad_flaw
 expect parse("SELL linen") fails Rejection.no_remnant
+expect parse("SELL 1 Ann") fails Rejection.bad_name
+
+expect parse(
+  each("HOLD", "HOLD 1 ann", "HOLDS 1", "RELEASE", "RELEASE 1 ann bo", "SELL 1 ann bo")
+) fails Rejection.arguments

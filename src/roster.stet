@@ -20,6 +20,8 @@ pub spec fn Roster.has_token(self, name: Name, token: Str) -> Bool {
   @students.row(name) is some(enrollment) and enrollment.token_hash == sha256.sha256(token)
 }
 
+pub fn Roster.has(self, name: Name) -> Bool { @students.has(name) }
+
 pub fn Roster.enroll(edit self, name: Name, token: Str) {
   // Enrolling can't take over a name.
   claim succeeds == not (old @students).has(name)

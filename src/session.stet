@@ -30,7 +30,7 @@ pub fn Session.respond(
   hold_term: Duration,
 ) -> Text {
   // A command is run as it was given, and only for the client whom it's meant for.
-  claim before commands.run_for_staff(command) {
+  claim before commands.run_for_staff(command, _) {
     old self is :staff
       and (request == :for_staff(command) or (request is :list_holds and command is :list_holds))
   }
@@ -44,7 +44,7 @@ pub fn Session.respond(
   // The reply to a command is that command's own.
   claim if succeeds
       and (request is :for_staff(_) or (request is :list_holds and old self is :staff)) {
-    any commands.run_for_staff(_) returned reply { result == reply }
+    any commands.run_for_staff(_, _) returned reply { result == reply }
   }
 
   claim if succeeds
@@ -61,7 +61,7 @@ pub fn Session.respond(
     }
     :for_staff(command) => {
       if self is not :staff { fail Rejection.staff_only }
-      commands.run_for_staff(command)
+      commands.run_for_staff(command, hold_term)
     }
     :for_student(command) => {
       :student(feed) = self else fail Rejection.students_only
@@ -69,7 +69,7 @@ pub fn Session.respond(
     }
     :list_holds => match self {
       :stranger => fail Rejection.staff_only
-      :staff => commands.run_for_staff(:list_holds)
+      :staff => commands.run_for_staff(:list_holds, hold_term)
       :student(feed) => commands.run_for_student(feed.pass, :list_holds, hold_term)
     }
   }

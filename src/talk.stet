@@ -28,7 +28,7 @@ pub fn handle_connection(
   hold_term: Duration,
 ) {
   // Nobody acts as staff until this connection has given a staff token.
-  claim before commands.run_for_staff(_) { auth_throttle.verify_token_text returned :valid(_) }
+  claim before commands.run_for_staff(_, _) { auth_throttle.verify_token_text returned :valid(_) }
 
   // After its first line, a client is served only in one of its party's seats.
   claim before read_request(_, client) {
