@@ -3,6 +3,7 @@
 import server/rules
 import server/saved_state { Tx }
 import ./holds { Timing }
+import ./lapses
 import ./name { Name }
 import ./offer_book { OfferBook }
 import ./projects { Project, Projects }
@@ -40,7 +41,10 @@ pub fn run_for_staff(command: StaffCommand, hold_term: Duration) -> Text {
       "OK {id}\n"
     }
     :sell(id, buyer) => {
-      database.change(rules.no_caller(), (state, _) => sell(edit state, id, buyer))
+      database.change(rules.no_caller(), (state, tx) => {
+        sell(edit state, id, buyer, Timing { now: tx.now, term: hold_term })
+      })
+
       replies.ok
     }
     :release(id, holder) => {
@@ -55,7 +59,10 @@ pub fn run_for_staff(command: StaffCommand, hold_term: Duration) -> Text {
       lines = state.stock.for_sale.all().map(row => replies.remnant_line(row.key(), row.value()))
       lines.join("") + replies.ok
     }
-    :list_holds => replies.place_lines(database.state().holds.all_places()) + replies.ok
+    :list_holds => {
+      lapses.save(hold_term)
+      replies.place_lines(database.state().holds.all_places()) + replies.ok
+    }
     :enroll(name) => {
       token = roster.new_token()
       database.change(rules.no_caller(), (state, _) => state.roster.enroll(name, token))
@@ -69,15 +76,17 @@ pub fn run_for_staff(command: StaffCommand, hold_term: Duration) -> Text {
   }
 }
 
-fn sell(edit state: State, id: RemnantId, buyer: Name?) {
+fn sell(edit state: State, id: RemnantId, buyer: Name?, timing: Timing) {
   state.stock.check_for_sale(id)
   if buyer is some(name) and not state.roster.has(name) { fail Rejection.no_student }
+  state.holds.end_lapsed(timing)
   state.holds.end_for_sale(id, buyer)
   state.stock.sell(id)
 }
 
 fn release(edit state: State, id: RemnantId, holder: Name, timing: Timing) {
   state.stock.check_for_sale(id)
+  state.holds.end_lapsed(timing)
   state.holds.release(holder, id, timing)
 }
 
@@ -145,7 +154,10 @@ pub fn run_for_student(pass: Pass, command: StudentCommand, hold_term: Duration)
 
       replies.ok
     }
-    :list_holds => list_holds(database.state(), pass)
+    :list_holds => {
+      lapses.save(hold_term)
+      list_holds(database.state(), pass)
+    }
   }
 }
 
@@ -172,6 +184,7 @@ pub fn hold(edit state: State, pass: Pass, id: RemnantId, timing: Timing) -> Tex
   student = state.roster.admit(pass)
   state.stock.check_for_sale(id)
   if not state.offers.entries.has((student.name, id)) { fail Rejection.not_offered }
+  state.holds.end_lapsed(timing)
   place = state.holds.join(student, id, timing)
   "OK {place}\n"
 }
@@ -179,6 +192,7 @@ pub fn hold(edit state: State, pass: Pass, id: RemnantId, timing: Timing) -> Tex
 pub fn leave_line(edit state: State, pass: Pass, id: RemnantId, timing: Timing) {
   student = state.roster.admit(pass)
   state.stock.check_for_sale(id)
+  state.holds.end_lapsed(timing)
   state.holds.leave(student, id, timing)
 }
 

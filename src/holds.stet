@@ -16,11 +16,17 @@ pub data Line { students: List<Name>, lapses_at: Moment } where not students.is_
 
 pub fn Line.holder(self) -> Name { @students[0] }
 
+pub data LineIndexes { lapses_at: store.Index<Moment> }
+
+pub LineIndexes is store.Indexes<RemnantId, Line> {
+  fn add_keys(edit self, _id: RemnantId, line: Line) { @lapses_at.add(line.lapses_at) }
+}
+
 // The record of a hold that ended other than by a sale.
 pub data Release {}
 
 pub type Holds {
-  pub readonly lines: store.Table<RemnantId, Line> = store.Table(),
+  pub readonly lines: store.Table<RemnantId, Line, store.InMemory, LineIndexes> = store.Table(),
   pub readonly releases: store.Table<(Name, RemnantId), Release> = store.Table(),
 }
 
@@ -91,6 +97,18 @@ pub fn Holds.end_for_sale(edit self, id: RemnantId, buyer: Name?) {
   line = @lines.get(id) else return
   if buyer != some(line.holder()) { fail Rejection.held }
   @lines.remove(id)
+}
+
+pub fn Holds.lapsed(self, now: Moment) -> List<RemnantId> {
+  @lines.all_by(it => it.lapses_at).through(now).keys()
+}
+
+// Each change to a line begins with this, since it may come just before the timer's.
+pub fn Holds.end_lapsed(edit self, timing: Timing) {
+  for id in @lapsed(timing.now) {
+    line = @lines.get(id) else panic("a line that's in the index is in the table")
+    @pass_on(id, line, timing)
+  }
 }
 
 // Ends the holder's turn, and begins the next student's.

@@ -12,6 +12,7 @@ import server/saved_state
 import server/slots
 import ./commands
 import ./feed { Search }
+import ./lapses
 import ./offer_book { OfferBook }
 import ./privacy
 import ./projects { Projects }
@@ -49,9 +50,14 @@ fn serve(address: net.Address, staff_tokens: config.Tokens, hold_term: Duration)
     address.host,
     address.port,
     talk.options,
-    port => Console.line("listening on {address.line_with_port(port)}"),
+    port => {
+      // A server that can't listen mustn't begin anyone's hold, so this comes no earlier.
+      lapses.try_to_save(hold_term)
+      Console.line("listening on {address.line_with_port(port)}")
+    },
     connection => talk.handle_connection(edit connection, staff_tokens, hold_term),
     talk.send_goodbye,
+    background: () => lapses.watch(hold_term),
   )
   if not has_listened { tasks.quit(1) }
 }

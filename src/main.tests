@@ -3,8 +3,8 @@ import fake_net
 import tasks
 import time
 import server/scenarios {
-  checkpoint, close, count_writes_containing, kill, power_loss, run_command, send_sigterm,
-  set_disk_fault, start, wait, write_bytes,
+  checkpoint, close, count_writes_containing, kill, move_clock, power_loss, run_command,
+  send_sigterm, set_disk_fault, start, wait, write_bytes,
 }
 
 with scenarios
@@ -613,6 +613,91 @@ test "a new term is for the holds that begin from then on" {
     listing = send("till", "HOLDS")
     expect listing == "PLACE 1 bo 1 {time_in(listing)}\nPLACE 1 cy 2\nOK"
     expect is_term_after(time_in(listing), Duration.from_seconds(seconds), since)
+  })
+}
+
+// Restarts the server with this term, and signs everyone in again on their usual connection.
+fn restart_class(sign_ins: Map<Text, Text>, seconds: Int) {
+  start_with_term(seconds)
+  close("staff")
+  sign_in_staff("staff")
+  for name, sign_in in sign_ins {
+    close(name)
+    expect send(name, sign_in).starts_with("OK")
+  }
+}
+
+test "each hold lapses in turn with no request, and then anyone may buy" {
+  with_server(() => {
+    restart_class(enroll_class(), 5)
+    until = moment_of(line_up())
+    wait(until - server_time() + 3s)
+    listing = send("staff", "HOLDS")
+    expect listing == "PLACE 1 bo 1 {time_in(listing)}\nPLACE 1 cy 2\nOK"
+    expect until + 5s <= moment_of(time_in(listing)) <= until + 6s
+
+    wait(15s)
+    expect send("staff", "SELL 1 ann") == "OK"
+  })
+}
+
+test "a hold runs down while the server is stopped, and the next begins once it's running" {
+  with_server(() => {
+    sign_ins = enroll_class()
+    restart_class(sign_ins, 2)
+    _ = line_up()
+    kill()
+    wait(7s)
+    since = server_time()
+    start_with_term(60)
+    started = server_time()
+    sign_in_staff("till")
+    listing = send("till", "HOLDS")
+    expect listing == "PLACE 1 bo 1 {time_in(listing)}\nPLACE 1 cy 2\nOK"
+    expect since + 60s <= moment_of(time_in(listing)) < started + 61s
+    expect refusal("till", "SELL 1 ann") == "held"
+  })
+}
+
+test "a request that comes before the timer finds that the hold has lapsed" {
+  with_server(() => {
+    _ = enroll_class()
+    _ = line_up()
+    for id in 2..=6 { offer_to(["ann", "bo", "cy"], id) }
+    for id in 2..=5 { expect send("ann", "HOLD {id}").starts_with("OK 1") }
+    (client, request, reply) = each(
+      ("ann", "HOLD 1", "ERR had_turn "),
+      ("ann", "HOLD 6", "OK 1"),
+      ("ann", "RELEASE 1", "ERR not_in_line "),
+      ("cy", "HOLD 1", "OK 2"),
+      ("cy", "HOLDS", "PLACE 1 cy 2\nOK"),
+      ("staff", "HOLDS", "PLACE 1 bo 1 "),
+      ("staff", "RELEASE 1 ann", "ERR not_holder "),
+      ("staff", "SELL 1 ann", "ERR held "),
+      ("staff", "SELL 1 bo", "OK"),
+      ("staff", "SELL 2", "OK"),
+    )
+
+    wait(server_time().round_up(1s) - server_time() + 200ms)
+    move_clock(49h)
+    expect send(client, request).starts_with(reply)
+  })
+}
+
+test "the next hold loses no time while a lapse can't be saved" {
+  with_server(() => {
+    restart_class(enroll_class(), 5)
+    _ = line_up()
+    set_disk_fault(:full)
+    wait(20s)
+    expect refusal("staff", "HOLDS") == "unavailable" and refusal("staff", "SELL 1 ann") == "held"
+
+    since = server_time()
+    set_disk_fault(:ok)
+    wait(2s)
+    listing = send("staff", "HOLDS")
+    expect listing == "PLACE 1 bo 1 {time_in(listing)}\nPLACE 1 cy 2\nOK"
+    expect is_term_after(time_in(listing), 5s, since)
   })
 }
 
