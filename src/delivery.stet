@@ -6,6 +6,7 @@ import server/rules
 import server/saved_state { Database }
 import server/slots
 import ./feed { Feed, Search }
+import ./hold_feed { HoldNews }
 import ./offer { Offer }
 import ./offer_book { OfferBook }
 import ./presence { Presence }
@@ -87,15 +88,25 @@ fn catch_up(edit connection: Connection, edit feed: Feed) -> Bool {
   loop {
     if feed.is_behind_on_sales(database.state()) { send_sales(edit connection, edit feed) }
 
-    search = feed.next_search(database.state()) else return true
+    search = feed.next_search(database.state()) else break
     send_offers(edit connection, edit feed, search) catch error.Error(failure) {
       Log.line("can't record an offer: {failure}")
+      send_hold_news(edit connection, edit feed)
       return false
     }
 
     feed.finish(search, database.state())
     client.confirm(edit connection)
   }
+
+  // This comes last so that a student who signs in has seen the remnant that it's about.
+  send_hold_news(edit connection, edit feed)
+  true
+}
+
+fn send_hold_news(edit connection: Connection, edit feed: Feed) {
+  news = feed.take_hold_news(database.state(), Clock.now())
+  if not news.is_empty() { connection.send(replies.hold_lines(news)) }
 }
 
 fn send_sales(edit connection: Connection, edit feed: Feed) {
@@ -108,17 +119,24 @@ fn send_sales(edit connection: Connection, edit feed: Feed) {
 
   // Nothing else is called sold.
   claim before Connection.send(_, line) {
-    any Feed.take_sales(_, _) returned ids {
-      any id in ids { line == "SOLD {id}\n" }
-    }
+    (any Feed.take_hold_news(_, _, _) returned news { line == replies.hold_lines(news) })
+      or any Feed.take_sales(_, _) returned ids {
+        any id in ids { line == "SOLD {id}\n" }
+      }
   }
 
-  sold = feed.take_sales(database.state())
+  (hold_news, sold) = take_news_with_sales(edit feed, database.state())
+  if not hold_news.is_empty() { connection.send(replies.hold_lines(hold_news)) }
   for at, id in sold {
     invariant every done in sold[..at] { has_sent("SOLD {done}\n") }
 
     connection.send(replies.sold_line(id))
   }
+}
+
+// Both come from one state, or the end of a hold could be found after its remnant's sale was sent.
+fn take_news_with_sales(edit feed: Feed, state: State) -> (List<HoldNews>, List<RemnantId>) {
+  (feed.take_hold_news(state, Clock.now()), feed.take_sales(state))
 }
 
 spec fn has_sent(text: [u8]) -> Bool {

@@ -1,5 +1,6 @@
 // Works out what one of a student's connections has yet to be told, by comparing what it has been
 // told with the saved state. Nothing is queued, so a student who is away or slow costs nothing.
+import ./hold_feed { HoldFeed, HoldNews }
 import ./name { Name }
 import ./offer { Offer }
 import ./packing
@@ -26,27 +27,35 @@ pub type Feed {
 
   // The stock's count of sales, as of the last call to `take_sales`.
   sale_count: Int = 0,
+
+  holds: HoldFeed,
 }
 
-pub fn Feed.new(pass: Pass) -> Feed {
-  claim every project: ProjectId { result.last_tried(project) == 0 }
+pub fn Feed.new(pass: Pass, state: State) -> Feed {
+  claim succeeds == state.roster.accepts(pass)
+  claim if succeeds {
+    every project: ProjectId { result.last_tried(project) == 0 }
+  }
 
-  Feed { pass }
+  Feed { pass, holds: HoldFeed(state.roster.admit(pass), state.holds, state.stock) }
 }
 
 pub fn Feed.has_news(self, state: State) -> Bool {
-  // There's news exactly if the token was replaced, there was a sale, or a search is due.
+  // There's news exactly if the token was replaced, there was a sale, a hold has begun or ended, or
+  // a search is due.
   claim result
     == (not state.roster.accepts(@pass)
       or @sale_count != state.stock.sale_count()
+      or @is_behind_on_holds(state) returns true
       or @next_search(state) returns some(_))
 
   @has_urgent_news(state) or ((@next_search(state) is not none) catch _ { true })
 }
 
-// A sale or a new token can be told even while nothing can be saved.
+// A sale, a hold or a new token can be told even while nothing can be saved.
 pub fn Feed.has_urgent_news(self, state: State) -> Bool {
-  @is_behind_on_sales(state) or not state.roster.accepts(@pass)
+  // The check of holds fails if the token was replaced.
+  @is_behind_on_sales(state) or (@is_behind_on_holds(state) catch _ { true })
 }
 
 // ## Offers
@@ -193,6 +202,17 @@ pub fn Feed.mark_shown(edit self, id: RemnantId) {
   claim identical(self, Feed { ..old self, shown: @shown })
 
   @shown.add(id)
+}
+
+// ## Holds
+
+fn Feed.is_behind_on_holds(self, state: State) -> Bool {
+  @holds.is_behind(state.roster.admit(@pass), state.holds)
+}
+
+pub fn Feed.take_hold_news(edit self, state: State, now: Moment) -> List<HoldNews> {
+  if not @is_behind_on_holds(state) { return [] }
+  @holds.take_news(state.roster.admit(@pass), state.holds, now)
 }
 
 // ## Sales

@@ -14,7 +14,7 @@ type Step =
   | reconnect(Device)
 
 type Client {
-  feed: Feed = Feed(ann()),
+  feed: Feed,
   offers: Set<(ProjectId, RemnantId)> = Set(),
   sales: Set<RemnantId> = Set(),
 }
@@ -23,6 +23,8 @@ type Client {
 type History { offered: Set<RemnantId> = Set(), acknowledged: Set<RemnantId> = Set() }
 
 fn ann() -> Pass { Pass("ann", "token") }
+
+fn Client.new(state: State) -> Client { Client { feed: Feed(ann(), state) } }
 
 fn Client.catch_up(edit self, edit state: State, edit history: History) {
   while @feed.has_news(state) {
@@ -54,9 +56,10 @@ fn Client.expect_up_to_date(self, state: State, history: History) {
 }
 
 test "a connection that has caught up has had each offer and each sale once" (steps: List<Step>) {
-  var state = State {}, history = History {}, clients = [Client {}, Client {}]
+  var state = State {}, history = History {}
   state.roster.enroll("ann", "token")
   student = state.roster.admit(ann())
+  var clients = [Client(state), Client(state)]
   for at, step in steps + [:catch_up(0, true), :catch_up(1, true)] {
     match step {
       :publish(size) =>
@@ -69,7 +72,7 @@ test "a connection that has caught up has had each offer and each sale once" (st
         state.projects.subscribe(student, "p{number}", project) catch :exists {}
       }
       :unsubscribe(number) => state.projects.unsubscribe(student, "p{number}") catch :no_project {}
-      :reconnect(device) => clients[device] = Client {}
+      :reconnect(device) => clients[device] = Client(state)
       :catch_up(device, acknowledges) => {
         clients[device].catch_up(edit state, edit history)
         clients[device].expect_up_to_date(state, history)

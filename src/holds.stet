@@ -16,13 +16,17 @@ pub data Line { students: List<Name>, lapses_at: Moment } where not students.is_
 
 pub fn Line.holder(self) -> Name { @students[0] }
 
-pub data LineIndexes { lapses_at: store.Index<Moment> }
+pub data LineIndexes { holder: store.Index<Text>, lapses_at: store.Index<Moment> }
 
 pub LineIndexes is store.Indexes<RemnantId, Line> {
-  fn add_keys(edit self, _id: RemnantId, line: Line) { @lapses_at.add(line.lapses_at) }
+  fn add_keys(edit self, _id: RemnantId, line: Line) {
+    @holder.add(line.holder())
+    @lapses_at.add(line.lapses_at)
+  }
 }
 
-// The record of a hold that ended other than by a sale.
+// The record of a hold that ended other than by a sale. It outlasts the remnant, since a connection
+// that's behind may have yet to hear of it.
 pub data Release {}
 
 pub type Holds {
@@ -33,6 +37,20 @@ pub type Holds {
 pub Holds is store.Tables
 
 pub fn Holds.new() -> Holds { Holds {} }
+
+pub fn Holds.line_of(self, id: RemnantId) -> Line {
+  @lines.get(id) else panic("the remnant is held")
+}
+
+pub fn Holds.held_by(self, student: Student) -> List<RemnantId> {
+  @lines.all_with_key(it => it.holder, student.name).keys()
+}
+
+pub fn Holds.released_by(self, student: Student) -> List<RemnantId> {
+  @releases.all().under(student.name).keys().map(((_, id)) => id)
+}
+
+pub fn Holds.release_count(self, student: Student) -> Int { @releases.count_under(student.name) }
 
 // ## Places
 
@@ -105,10 +123,7 @@ pub fn Holds.lapsed(self, now: Moment) -> List<RemnantId> {
 
 // Each change to a line begins with this, since it may come just before the timer's.
 pub fn Holds.end_lapsed(edit self, timing: Timing) {
-  for id in @lapsed(timing.now) {
-    line = @lines.get(id) else panic("a line that's in the index is in the table")
-    @pass_on(id, line, timing)
-  }
+  for id in @lapsed(timing.now) { @pass_on(id, @line_of(id), timing) }
 }
 
 // Ends the holder's turn, and begins the next student's.

@@ -454,10 +454,18 @@ fn enroll_class() -> Map<Text, Text> {
   sign_ins
 }
 
+// Holds a remnant that has no line, and returns the hold's TIME.
+fn hold(student: Str, id: Int) -> Text {
+  heard = send(student, "HOLD {id}")
+  expect heard == "OK 1\nHELD {id} {time_in(heard)}"
+  time_in(heard)
+}
+
 // Puts Ann, Bo and Cy in line for remnant 1, and returns the TIME of Ann's hold.
 fn line_up() -> Text {
-  for at, name in ["ann", "bo", "cy"] { expect send(name, "HOLD 1").starts_with("OK {at + 1}") }
-  time_in(send("ann", "HOLDS"))
+  until = hold("ann", 1)
+  expect send("bo", "HOLD 1") == "OK 2" and send("cy", "HOLD 1") == "OK 3"
+  until
 }
 
 // Returns the code of an ERR that came with no other line.
@@ -517,7 +525,7 @@ test "someone who was only waiting may join again, and a line survives a crash" 
     start([])
     sign_in_staff("till")
     expect send("till", "HOLDS") == "PLACE 1 ann 1 {until}\nPLACE 1 cy 2\nPLACE 1 bo 3\nOK"
-    expect send("phone", sign_ins["ann"]) == "OK\n{bag_offer(1)}"
+    expect send("phone", sign_ins["ann"]) == "OK\n{bag_offer(1)}\nHELD 1 {until}"
   })
 }
 
@@ -525,11 +533,11 @@ test "a student may be in five lines, and has one turn at each remnant" {
   with_server(() => {
     _ = enroll_class()
     for id in 2..=7 { offer_to(["ann", "bo", "cy"], id) }
-    for id in 2..=6 { expect send("ann", "HOLD {id}").starts_with("OK 1") }
+    for id in 2..=6 { _ = hold("ann", id) }
     expect refusal("ann", "HOLD 7") == "too_many_holds"
     expect send("ann", "HOLD 2") == "OK 1"
-    expect send("ann", "RELEASE 2") == "OK"
-    expect send("ann", "HOLD 7").starts_with("OK 1")
+    expect send("ann", "RELEASE 2") == "OK\nRELEASED 2"
+    _ = hold("ann", 7)
     expect refusal("ann", "HOLD 2") == "had_turn"
     expect send("staff", "SELL 2") == "OK"
     expect receive("cy") == "SOLD 2"
@@ -566,16 +574,23 @@ test "only staff end another's hold, and a held remnant is sold only to its hold
 
 test "when staff release a hold the next begins, and a repeat doesn't end that one" {
   with_server(() => {
-    _ = enroll_class()
+    sign_ins = enroll_class()
     _ = line_up()
     wait(10s)
     since = server_time()
     expect send("staff", "RELEASE 1 ann") == "OK"
     until = time_in(send("staff", "HOLDS"))
     expect is_term_after(until, 48h, since)
+    expect receive("ann") == "RELEASED 1"
+    expect receive("bo") == "HELD 1 {until}" and receive("cy") == ""
+    expect send("phone", sign_ins["ann"]) == "OK\n{bag_offer(1)}\nRELEASED 1"
     expect refusal("ann", "HOLD 1") == "had_turn"
     expect refusal("staff", "RELEASE 1 ann") == "not_holder"
     expect send("staff", "HOLDS") == "PLACE 1 bo 1 {until}\nPLACE 1 cy 2\nOK"
+
+    expect send("staff", "SELL 1 bo") == "OK"
+    for name in ["ann", "phone", "bo", "cy"] { expect receive(name) == "SOLD 1" }
+    for name in ["ann", "bo"] { expect send("{name}-later", sign_ins[name]) == "OK\nSOLD 1" }
   })
 }
 
@@ -630,13 +645,16 @@ fn restart_class(sign_ins: Map<Text, Text>, seconds: Int) {
 test "each hold lapses in turn with no request, and then anyone may buy" {
   with_server(() => {
     restart_class(enroll_class(), 5)
-    until = moment_of(line_up())
-    wait(until - server_time() + 3s)
-    listing = send("staff", "HOLDS")
-    expect listing == "PLACE 1 bo 1 {time_in(listing)}\nPLACE 1 cy 2\nOK"
-    expect until + 5s <= moment_of(time_in(listing)) <= until + 6s
+    var until = moment_of(line_up())
+    for (holder, next) in [("ann", some("bo")), ("bo", some("cy")), ("cy", none)] {
+      expect write_bytes(holder, "", until - server_time() - 50ms).bytes() == ""
+      expect write_bytes(holder, "", 1s).bytes() == "RELEASED 1\n"
+      name = next else break
+      heard = write_bytes(name, "", 500ms).bytes().utf8_lossy()
+      expect heard == "HELD 1 {time_in(heard)}\n" and is_term_after(time_in(heard), 5s, until)
+      until = moment_of(time_in(heard))
+    }
 
-    wait(15s)
     expect send("staff", "SELL 1 ann") == "OK"
   })
 }
@@ -651,10 +669,12 @@ test "a hold runs down while the server is stopped, and the next begins once it'
     since = server_time()
     start_with_term(60)
     started = server_time()
+    expect send("phone", "{sign_ins["ann"]}\nPING") == "OK\n{bag_offer(1)}\nRELEASED 1\nOK"
+    wait(5s)
+    heard = send("tablet", sign_ins["bo"])
+    expect heard == "OK\n{bag_offer(1)}\nHELD 1 {time_in(heard)}"
+    expect since + 60s <= moment_of(time_in(heard)) < started + 61s
     sign_in_staff("till")
-    listing = send("till", "HOLDS")
-    expect listing == "PLACE 1 bo 1 {time_in(listing)}\nPLACE 1 cy 2\nOK"
-    expect since + 60s <= moment_of(time_in(listing)) < started + 61s
     expect refusal("till", "SELL 1 ann") == "held"
   })
 }
@@ -664,7 +684,7 @@ test "a request that comes before the timer finds that the hold has lapsed" {
     _ = enroll_class()
     _ = line_up()
     for id in 2..=6 { offer_to(["ann", "bo", "cy"], id) }
-    for id in 2..=5 { expect send("ann", "HOLD {id}").starts_with("OK 1") }
+    for id in 2..=5 { _ = hold("ann", id) }
     (client, request, reply) = each(
       ("ann", "HOLD 1", "ERR had_turn "),
       ("ann", "HOLD 6", "OK 1"),
@@ -686,11 +706,13 @@ test "a request that comes before the timer finds that the hold has lapsed" {
 
 test "the next hold loses no time while a lapse can't be saved" {
   with_server(() => {
-    restart_class(enroll_class(), 5)
+    sign_ins = enroll_class()
+    restart_class(sign_ins, 5)
     _ = line_up()
     set_disk_fault(:full)
     wait(20s)
     expect refusal("staff", "HOLDS") == "unavailable" and refusal("staff", "SELL 1 ann") == "held"
+    expect send("phone", sign_ins["ann"]) == "OK\n{bag_offer(1)}"
 
     since = server_time()
     set_disk_fault(:ok)
@@ -698,6 +720,41 @@ test "the next hold loses no time while a lapse can't be saved" {
     listing = send("staff", "HOLDS")
     expect listing == "PLACE 1 bo 1 {time_in(listing)}\nPLACE 1 cy 2\nOK"
     expect is_term_after(time_in(listing), 5s, since)
+    expect receive("ann") == "RELEASED 1" and receive("phone") == "RELEASED 1"
+  })
+}
+
+test "a connection that's behind hears that its hold was released before it hears of the sale" {
+  with_server(() => {
+    sign_ins = enroll_class()
+    _ = hold("ann", 1)
+    expect send("slow", sign_ins["ann"]).contains("HELD 1 ")
+    pieces = " {"p".repeat(40)}:1x1:free".repeat(100)
+    for id in 2..=16 {
+      expect send("staff", "PUBLISH scrap-{id} 10x10 plain") == "OK {id}"
+    }
+
+    expect send("ann", "SUBSCRIBE quilt{pieces}").count("OFFER") == 16
+
+    expect send("staff", "RELEASE 1 ann\nSELL 1") == "OK\nOK"
+    expect receive("ann") == "RELEASED 1\nSOLD 1"
+    expect send("ann", "ACK 1") == "OK"
+    expect receive("slow").ends_with("END\nRELEASED 1\nSOLD 1")
+  })
+}
+
+test "news of a hold doesn't wait for an offer that can't be saved" {
+  with_server(() => {
+    sign_ins = enroll_class()
+    until = hold("ann", 1)
+    close("ann")
+    wait(1s)
+    offer_to(["bo", "cy"], 2)
+    set_disk_fault(:full)
+    expect send("ann", sign_ins["ann"]) == "OK\nHELD 1 {until}"
+    set_disk_fault(:ok)
+    expect send("staff", "RELEASE 1 ann") == "OK"
+    expect write_bytes("ann", "", 1s).bytes() == "{bag_offer(1)}\n{bag_offer(2)}\nRELEASED 1\n"
   })
 }
 

@@ -1,6 +1,7 @@
 // Writes the lines that the server sends. Remnants and pieces are written as they are in requests.
 import time
 import ./geometry { Length, Rect }
+import ./hold_feed { HoldNews }
 import ./holds { Place }
 import ./name { Name }
 import ./notation {
@@ -36,6 +37,15 @@ pub fn place_lines(places: [Place]) -> Text { places.map(place => place_line(pla
 fn place_line(place: Place) -> Text {
   ending = if place.lapses_at is some(moment) { " {time_word(moment)}" } else { "" }
   "PLACE {place.remnant_id} {place.student} {place.number}{ending}\n"
+}
+
+pub fn hold_lines(news: [HoldNews]) -> Text { news.map(item => hold_line(item)).join("") }
+
+fn hold_line(news: HoldNews) -> Text {
+  match news {
+    :held(id, lapses_at) => "HELD {id} {time_word(lapses_at)}\n"
+    :released(id) => "RELEASED {id}\n"
+  }
 }
 
 fn time_word(moment: Moment) -> Text { time.Timestamp.of(moment).format_fixed(0) }

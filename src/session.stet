@@ -92,9 +92,7 @@ fn sign_in(credentials: Credentials, socket: net.Conn, staff_tokens: config.Toke
     }
     :student(name, token) => {
       // A student's token is always 16 random bytes, so guesses needn't be slowed.
-      pass = Pass(name, token)
-      _ = database.state().roster.admit(pass)
-      :student(Feed(pass))
+      :student(Feed(Pass(name, token), database.state()))
     }
   }
 }
