@@ -1,6 +1,7 @@
 // Sends a student their news between requests.
 import cores
 import error
+import tasks
 import server/listener { Connection, EndReason }
 import server/rules
 import server/saved_state { Database }
@@ -16,6 +17,9 @@ import ./state { State, database }
 import ./stock { RemnantId }
 
 const retry_delay = 5s
+
+// How long news of a hold may wait for offers. A student has to hear it within 2 seconds.
+const hold_news_delay = 500ms
 
 // Sends news as it comes up, until the student sends a line, and returns that line.
 pub fn send_news_until_request(
@@ -84,12 +88,12 @@ fn catch_up(edit connection: Connection, edit feed: Feed) -> Bool {
   claim Feed.is_behind_on_sales called
   claim after Feed.is_behind_on_sales(_, _) returned true { send_sales called }
 
-  var client = Presence()
+  var client = Presence(), hold_news_at = Clock.monotonic() + hold_news_delay
   loop {
     if feed.is_behind_on_sales(database.state()) { send_sales(edit connection, edit feed) }
 
     search = feed.next_search(database.state()) else break
-    send_offers(edit connection, edit feed, search) catch error.Error(failure) {
+    send_offers(edit connection, edit feed, search, edit hold_news_at) catch error.Error(failure) {
       Log.line("can't record an offer: {failure}")
       send_hold_news(edit connection, edit feed)
       return false
@@ -143,7 +147,12 @@ spec fn has_sent(text: [u8]) -> Bool {
   any Connection.send(_, bytes) returned _ { bytes == text }
 }
 
-fn send_offers(edit connection: Connection, edit feed: Feed, search: Search) {
+fn send_offers(
+  edit connection: Connection,
+  edit feed: Feed,
+  search: Search,
+  edit hold_news_at: MonotonicTime,
+) {
   // An offer is saved first, or a crash could leave a student with one that the server has
   // forgotten.
   claim before replies.offer_lines(sent) {
@@ -161,7 +170,7 @@ fn send_offers(edit connection: Connection, edit feed: Feed, search: Search) {
   }
 
   connection.flush()
-  found = run_in_turn(search, feed.pass) else {
+  found = run_beside_hold_news(edit connection, edit feed, search, edit hold_news_at) else {
     connection.mark_idle()  // Otherwise the connection is reset, which can lose what was sent.
     fail EndReason.draining
   }
@@ -172,6 +181,35 @@ fn send_offers(edit connection: Connection, edit feed: Feed, search: Search) {
   for offer in found {
     if recorded.has(offer.remnant_id) { show(edit connection, edit feed, offer) }
   }
+}
+
+// A search may wait seconds for its turn, so meanwhile this sends the news of holds.
+fn run_beside_hold_news(
+  edit connection: Connection,
+  edit feed: Feed,
+  search: Search,
+  edit hold_news_at: MonotonicTime,
+) -> List<Offer>? {
+  claim if succeeds and result is some(found) { identical(found, search.run()) }
+
+  pass = copy feed.pass
+  has_ended = tasks.Notify.new()
+  (_, found) = has_ended.watch(
+    ending => tasks.all(
+      () => while ending.wait(hold_news_at - Clock.monotonic()) is :timed_out {
+        send_hold_news(edit connection, edit feed)
+        connection.flush()
+        hold_news_at = Clock.monotonic() + hold_news_delay
+      },
+      () => {
+        offers = run_in_turn(search, pass)
+        has_ended.wake_all()
+        offers
+      },
+    )
+  )
+
+  found
 }
 
 // A student's connections take turns, so however many there are, they use one core between them.

@@ -181,6 +181,31 @@ def a_busy_student_on_many_connections(staff):
         staff.ask(f"SELL {number}")
 
 
+def a_holder_whose_searches_are_queued(staff):
+    """Each connection hears of a hold in 2 seconds, though it waits longer for its turn to search."""
+    busy = enroll(staff, "holder")
+    subscribe(busy, "mat", {"top": (2000, 9, "grain")})
+    number = staff.ask("PUBLISH wide 2000x9 plain")[1]
+    assert busy.ask(f"HOLD {number}")[1] == "1"
+    held = busy.read()
+    busy.ask("UNSUBSCRIBE mat")
+    stock = start_a_long_search(staff, busy, MAX_FLAWS)
+
+    started = time.monotonic()
+    devices = [Client(busy.sign_in) for _ in range(DEVICE_COUNT - 1)]
+    assert all(device.read() == held for device in devices)
+    assert time.monotonic() - started < 2
+
+    staff.ask(f"RELEASE {number} holder")
+    started = time.monotonic()
+    assert all(device.read() == f"RELEASED {number}" for device in [busy] + devices)
+    assert time.monotonic() - started < 2
+
+    staff.ask("REISSUE holder")
+    for number in stock + [number]:
+        staff.ask(f"SELL {number}")
+
+
 def sign_in_and_hang_up(sign_in, last_words):
     """Returns whether the student got in."""
     with socket.create_connection(("127.0.0.1", PORT), timeout=120) as connection:
@@ -239,6 +264,7 @@ def main():
             the_longest_request,
             a_large_class,
             a_busy_student_on_many_connections,
+            a_holder_whose_searches_are_queued,
             a_student_who_keeps_hanging_up,
             the_largest_projects_on_a_full_stock,
         ]:
