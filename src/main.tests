@@ -860,6 +860,69 @@ test "a request that races with a new token is carried out only if it gets OK" {
   })
 }
 
+test "students who ask at once get different places, and just one of them holds" {
+  with_server(() => {
+    _ = enroll_class()
+    names = ["ann", "bo", "cy"]
+    heard = simulate(only: [], () => tasks.map(names, name => send(name, "HOLD 1")))
+    listing = send("staff", "HOLDS")
+    expect heard.sorted() == ["OK 1\nHELD 1 {time_in(listing)}", "OK 2", "OK 3"]
+    for at, name in names { expect listing.contains("PLACE 1 {name} {heard[at][3..4]}") }
+  })
+}
+
+test "of a hold and a sale to someone else that arrive together, just one succeeds" {
+  with_server(() => {
+    _ = enroll_class()
+    (ann, till) = simulate(
+      only: [],
+      () => tasks.all(() => send("ann", "HOLD 1"), () => send("staff", "SELL 1 bo")),
+    )
+
+    if till == "OK" {
+      expect ann.contains("ERR sold ") and not ann.contains("HELD")
+      expect send("staff", "HOLDS") == "OK"
+    } else {
+      expect till.starts_with("ERR held ") and ann == "OK 1\nHELD 1 {time_in(ann)}"
+    }
+  })
+}
+
+test "when a student and staff release a hold at once, only that one ends" {
+  with_server(() => {
+    _ = enroll_class()
+    _ = line_up()
+    (ann, till) = simulate(
+      only: [],
+      () => tasks.all(() => send("ann", "RELEASE 1"), () => send("staff", "RELEASE 1 ann")),
+    )
+
+    expect ann.starts_with("OK") != (till == "OK")
+    expect "{ann}{receive("ann")}".count("RELEASED 1") == 1
+    expect send("staff", "HOLDS") == "PLACE 1 bo 1 {time_in(receive("bo"))}\nPLACE 1 cy 2\nOK"
+  })
+}
+
+test "whatever fails as a hold is passed on, what anyone was told stays true" {
+  with_server(() => {
+    _ = enroll_class()
+    until = line_up()
+    (reply, ann, bo) =
+      simulate(() => (send("staff", "RELEASE 1 ann"), receive("ann"), receive("bo")))
+
+    power_loss()
+    start([])
+    sign_in_staff("till")
+    listing = send("till", "HOLDS")
+    if listing == "PLACE 1 ann 1 {until}\nPLACE 1 bo 2\nPLACE 1 cy 3\nOK" {
+      expect reply != "OK" and not ann.contains("RELEASED") and not bo.contains("HELD")
+    } else {
+      expect listing == "PLACE 1 bo 1 {time_in(listing)}\nPLACE 1 cy 2\nOK"
+      expect not bo.contains("HELD") or time_in(bo) == time_in(listing)
+    }
+  })
+}
+
 // Signs in on a new connection, and returns the news that's waiting.
 fn news_at_sign_in(connection: Str, sign_in: Str) -> Text {
   heard = send(connection, sign_in)
