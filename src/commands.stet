@@ -2,7 +2,7 @@
 // disk.
 import server/rules
 import server/saved_state { Tx }
-import ./holds { Timing }
+import ./holds { Holds, Timing }
 import ./lapses
 import ./name { Name }
 import ./offer_book { OfferBook }
@@ -13,13 +13,22 @@ import ./requests { StaffCommand, StudentCommand }
 import ./roster { Pass, Roster }
 import ./state { State, database }
 import ./stock { RemnantId, Stock }
+import ./turn_rules { gives_full_terms, has_lapsed, is_holder, keeps_others_places, keeps_place }
 
 pub fn run_for_staff(command: StaffCommand, hold_term: Duration) -> Text {
   claim before Stock.publish(_, remnant) { command == :publish(remnant) }
   claim before Stock.sell(_, id) { command is :sell(asked, _) and asked == id }
+  claim before sell(_, id, buyer, timing) {
+    command == :sell(id, buyer) and timing.term == hold_term
+  }
+
+  claim before release(_, id, holder, timing) {
+    command == :release(id, holder) and timing.term == hold_term
+  }
 
   // OK means that it was done.
   claim if succeeds and command is :sell(_, _) { Stock.sell returned _ }
+  claim if succeeds and command is :release(_, _) { Holds.release returned _ }
   claim if succeeds and command is :publish(_) {
     any Stock.publish(_, _) returned id { result == "OK {id}\n" }
   }
@@ -77,6 +86,36 @@ pub fn run_for_staff(command: StaffCommand, hold_term: Duration) -> Text {
 }
 
 fn sell(edit state: State, id: RemnantId, buyer: Name?, timing: Timing) {
+  spec before = (old state).holds
+
+  // While a hold lasts, only its holder can buy. Once it lapses, only the next student can.
+  claim if succeeds and before.lines.row(id) is some(line) {
+    turn = if line.lapses_at <= timing.now { 1 } else { 0 }
+    turn == line.students.size or buyer == some(line.students[turn])
+  }
+
+  claim if succeeds and buyer is some(name) { state.roster.has(name) }
+
+  // A holder can always buy, and so can anyone if there's no line.
+  claim if (old state).stock.for_sale.has(id) {
+    match buyer {
+      some(name) => if state.roster.has(name)
+          and (not before.lines.has(id)
+            or (is_holder(before, id, name) and not has_lapsed(before, id, timing.now))) {
+        succeeds
+      }
+      none => if not before.lines.has(id) { succeeds }
+    }
+  }
+
+  claim every other: Int {
+    every name: Name {
+      other == id or keeps_place(before, state.holds, other, name, timing.now)
+    }
+  }
+
+  claim gives_full_terms(before, state.holds, timing)
+
   state.stock.check_for_sale(id)
   if buyer is some(name) and not state.roster.has(name) { fail Rejection.no_student }
   state.holds.end_lapsed(timing)
@@ -85,6 +124,9 @@ fn sell(edit state: State, id: RemnantId, buyer: Name?, timing: Timing) {
 }
 
 fn release(edit state: State, id: RemnantId, holder: Name, timing: Timing) {
+  claim keeps_others_places((old state).holds, state.holds, id, holder, timing.now)
+  claim gives_full_terms((old state).holds, state.holds, timing)
+
   state.stock.check_for_sale(id)
   state.holds.end_lapsed(timing)
   state.holds.release(holder, id, timing)
@@ -103,6 +145,14 @@ pub fn run_for_student(pass: Pass, command: StudentCommand, hold_term: Duration)
     student.name == pass.name and command == :acknowledge_sale(id)
   }
 
+  claim before hold(_, asker, id, timing) {
+    identical(asker, pass) and command == :hold(id) and timing.term == hold_term
+  }
+
+  claim before leave_line(_, asker, id, timing) {
+    identical(asker, pass) and command == :release(id) and timing.term == hold_term
+  }
+
   // A project with an old one's id would skip the remnants that the old one was tried on.
   claim before Projects.subscribe(_, _, _, project) {
     any Tx.new_id(_) returned id { id == project.id }
@@ -112,6 +162,8 @@ pub fn run_for_student(pass: Pass, command: StudentCommand, hold_term: Duration)
   claim if succeeds and command is :subscribe(_, _) { Projects.subscribe returned _ }
   claim if succeeds and command is :unsubscribe(_) { Projects.unsubscribe returned _ }
   claim if succeeds and command is :acknowledge_sale(_) { OfferBook.acknowledge_sale returned _ }
+  claim if succeeds and command is :hold(_) { Holds.join returned _ }
+  claim if succeeds and command is :release(_) { Holds.leave returned _ }
 
   // Nothing is added to the replies that privacy.stet compares.
   claim if succeeds {
@@ -181,6 +233,15 @@ pub fn list_projects(state: State, pass: Pass) -> Text {
 }
 
 pub fn hold(edit state: State, pass: Pass, id: RemnantId, timing: Timing) -> Text {
+  claim if succeeds { state.offers.entries.has((pass.name, id)) }
+  claim every other: Int {
+    every name: Name {
+      keeps_place((old state).holds, state.holds, other, name, timing.now)
+    }
+  }
+
+  claim gives_full_terms((old state).holds, state.holds, timing)
+
   student = state.roster.admit(pass)
   state.stock.check_for_sale(id)
   if not state.offers.entries.has((student.name, id)) { fail Rejection.not_offered }
@@ -190,6 +251,9 @@ pub fn hold(edit state: State, pass: Pass, id: RemnantId, timing: Timing) -> Tex
 }
 
 pub fn leave_line(edit state: State, pass: Pass, id: RemnantId, timing: Timing) {
+  claim keeps_others_places((old state).holds, state.holds, id, pass.name, timing.now)
+  claim gives_full_terms((old state).holds, state.holds, timing)
+
   student = state.roster.admit(pass)
   state.stock.check_for_sale(id)
   state.holds.end_lapsed(timing)

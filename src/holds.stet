@@ -4,6 +4,9 @@ import ./name { Name }
 import ./rejection { Rejection }
 import ./roster { Student }
 import ./stock { RemnantId }
+import ./turn_rules {
+  has_lapsed, has_one_turn_each, is_full_term, is_holder, is_in_line, is_passed_on,
+}
 
 const max_lines_per_student = 5
 
@@ -82,6 +85,27 @@ pub fn Holds.places_of(self, student: Student) -> List<Place> {
 
 // Returns the student's place.
 pub fn Holds.join(edit self, student: Student, id: RemnantId, timing: Timing) -> Int {
+  spec is_repeat = is_in_line(old self, id, student.name)
+  spec had_turn = (old @releases).has((student.name, id))
+
+  // It's refused only for a student who has had their turn, or is in 5 other lines.
+  claim succeeds == (is_repeat or (not had_turn and (old self).places_of(student).size < 5))
+  claim if fails or is_repeat { identical(self, old self) }
+  claim if succeeds {
+    @lines.row(id) is some(line) and line.students.find(student.name) == some(result - 1)
+  }
+
+  // A newcomer goes to the back, and holds the remnant only if nobody else does.
+  claim if succeeds and not is_repeat {
+    @lines.row(id) is some(line) and match (old @lines).row(id) {
+      some(ahead) =>
+        line.students == ahead.students + [student.name] and line.lapses_at == ahead.lapses_at
+      none => line.students == [student.name] and is_full_term(timing, line.lapses_at)
+    }
+  }
+
+  claim @lines.differs_only_at(old @lines, id) and identical(@releases, old @releases)
+
   line = @lines.get(id)
   if line is some(joined) and joined.students.find(student.name) is some(at) { return at + 1 }
   if @releases.has((student.name, id)) { fail Rejection.had_turn }
@@ -97,6 +121,16 @@ pub fn Holds.join(edit self, student: Student, id: RemnantId, timing: Timing) ->
 }
 
 pub fn Holds.leave(edit self, student: Student, id: RemnantId, timing: Timing) {
+  claim succeeds == is_in_line(old self, id, student.name)
+  claim if succeeds and has_one_turn_each(old self) { not is_in_line(self, id, student.name) }
+
+  // Only a holder uses up their turn.
+  claim every key: (Name, RemnantId) {
+    @releases.has(key)
+      == ((old @releases).has(key)
+        or (key == (student.name, id) and is_holder(old self, id, student.name)))
+  }
+
   line = @lines.get(id) else fail Rejection.not_in_line
   at = line.students.find(student.name) else fail Rejection.not_in_line
   if at == 0 { return @pass_on(id, line, timing) }
@@ -106,24 +140,67 @@ pub fn Holds.leave(edit self, student: Student, id: RemnantId, timing: Timing) {
 // ## Ending a hold
 
 pub fn Holds.release(edit self, holder: Name, id: RemnantId, timing: Timing) {
+  claim succeeds == is_holder(old self, id, holder)
+  claim if succeeds {
+    (old @lines).row(id) is some(line) and is_passed_on(line, @lines.row(id), timing)
+  }
+
   line = @lines.get(id) else fail Rejection.not_holder
   if line.holder() != holder { fail Rejection.not_holder }
   @pass_on(id, line, timing)
 }
 
 pub fn Holds.end_for_sale(edit self, id: RemnantId, buyer: Name?) {
+  claim succeeds
+    == (not (old @lines).has(id) or (buyer is some(name) and is_holder(old self, id, name)))
+  claim if succeeds { not @lines.has(id) }
+
   line = @lines.get(id) else return
   if buyer != some(line.holder()) { fail Rejection.held }
   @lines.remove(id)
 }
 
-pub fn Holds.lapsed(self, now: Moment) -> List<RemnantId> {
-  @lines.all_by(it => it.lapses_at).through(now).keys()
+pub fn Holds.lapsed(self, now: Moment) -> Set<RemnantId> {
+  claim every id: Int { result.has(id) == has_lapsed(self, id, now) }
+
+  Set.of(@lines.all_by(it => it.lapses_at).through(now).keys())
 }
 
 // Each change to a line begins with this, since it may come just before the timer's.
 pub fn Holds.end_lapsed(edit self, timing: Timing) {
-  for id in @lapsed(timing.now) { @pass_on(id, @line_of(id), timing) }
+  // Each hold whose time is up is passed on, and no other is touched.
+  claim every id: Int {
+    if (old @lines).row(id) is some(line) and line.lapses_at <= timing.now {
+      is_passed_on(line, @lines.row(id), timing)
+    } else {
+      @lines.row(id) == (old @lines).row(id)
+    }
+  }
+
+  claim every key: (Name, RemnantId) {
+    @releases.has(key)
+      == ((old @releases).has(key)
+        or (has_lapsed(old self, key.1, timing.now) and is_holder(old self, key.1, key.0)))
+  }
+
+  lapsed = @lapsed(timing.now)
+  for id in lapsed {
+    invariant every other: Int {
+      if lapsed.has(other) and not _rest.has(other) {
+        (old @lines).row(other) is some(line) and is_passed_on(line, @lines.row(other), timing)
+      } else {
+        @lines.row(other) == (old @lines).row(other)
+      }
+    }
+
+    invariant every key: (Name, RemnantId) {
+      @releases.has(key)
+        == ((old @releases).has(key)
+          or (lapsed.has(key.1) and not _rest.has(key.1) and is_holder(old self, key.1, key.0)))
+    }
+
+    @pass_on(id, @line_of(id), timing)
+  }
 }
 
 // Ends the holder's turn, and begins the next student's.

@@ -12,6 +12,7 @@ import server/saved_state
 import server/slots
 import ./commands
 import ./feed { Search }
+import ./holds { Holds }
 import ./lapses
 import ./offer_book { OfferBook }
 import ./privacy
@@ -24,12 +25,20 @@ import ./talk
 
 // There's no way round the claims on who may do what.
 claim never uses Stock.publish except [commands.run_for_staff]
-claim never uses Stock.sell except [commands.run_for_staff]
+claim never uses Stock.sell except [commands.sell]
 claim never uses Roster.enroll except [commands.run_for_staff]
 claim never uses Roster.reissue except [commands.run_for_staff]
 claim never uses Projects.subscribe except [commands.run_for_student]
 claim never uses Projects.unsubscribe except [commands.run_for_student]
 claim never uses OfferBook.acknowledge_sale except [commands.run_for_student]
+claim never uses Holds.join except [commands.hold]
+claim never uses Holds.leave except [commands.leave_line]
+claim never uses Holds.release except [commands.release]
+claim never uses Holds.end_for_sale except [commands.sell]
+claim never uses commands.hold except [commands.run_for_student]
+claim never uses commands.leave_line except [commands.run_for_student]
+claim never uses commands.release except [commands.run_for_staff]
+claim never uses commands.sell except [commands.run_for_staff]
 claim never uses commands.run_for_staff except [Session.respond]
 claim never uses commands.run_for_student except [Session.respond]
 claim never uses Session.respond except [talk.handle_connection]

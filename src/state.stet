@@ -2,10 +2,12 @@
 import server/saved_state
 import server/store
 import ./holds { Holds }
+import ./name { Name }
 import ./offer_book { OfferBook }
 import ./projects { Projects }
 import ./roster { Roster }
 import ./stock { Stock }
+import ./turn_rules { has_one_turn_each, is_in_line, keeps_order }
 
 pub data State {
   stock: Stock = Stock(),
@@ -43,7 +45,34 @@ pub State is saved_state.Stored {
       proved require after.stock.follows(before.stock)
       proved require if before.stock.is_numbered() { after.stock.is_numbered() }
     }
+
+    if not tx.skips_proof {
+      proved require if before.has_sound_lines() { after.has_sound_lines() }
+      proved require if before.has_sound_lines() { keeps_order(before.holds, after.holds) }
+
+      // A turn that's over stays over.
+      proved require every key: (Name, Int) {
+        if before.holds.releases.has(key) { after.holds.releases.has(key) }
+      }
+    }
   }
 }
 
 pub proof fn a_new_stock_is_numbered() { claim State {}.stock.is_numbered() }
+
+// Each line is for a remnant that's for sale, and everyone in it will hear of that sale.
+spec fn State.has_sound_lines(self) -> Bool {
+  has_one_turn_each(@holds) and every id: Int {
+    every name: Name {
+      if is_in_line(@holds, id, name) {
+        @stock.for_sale.has(id) and @offers.entries.has((name, id))
+      }
+    }
+  }
+}
+
+// That covers data from before there were lines, as well as a new server's.
+pub proof fn having_no_lines_is_sound(state: State) {
+  require every id: Int { not state.holds.lines.has(id) }
+  claim state.has_sound_lines()
+}
