@@ -234,6 +234,12 @@ pub fn list_projects(state: State, pass: Pass) -> Text {
 
 pub fn hold(edit state: State, pass: Pass, id: RemnantId, timing: Timing) -> Text {
   claim if succeeds { state.offers.entries.has((pass.name, id)) }
+  claim if succeeds {
+    state.holds.lines.row(id) is some(line)
+      and line.students.find(pass.name) is some(at)
+      and result == "OK {at + 1}\n"
+  }
+
   claim every other: Int {
     every name: Name {
       keeps_place((old state).holds, state.holds, other, name, timing.now)
@@ -261,5 +267,9 @@ pub fn leave_line(edit state: State, pass: Pass, id: RemnantId, timing: Timing) 
 }
 
 pub fn list_holds(state: State, pass: Pass) -> Text {
+  claim before replies.place_lines(places) {
+    every place in places { place.student == pass.name }
+  }
+
   replies.place_lines(state.holds.places_of(state.roster.admit(pass))) + replies.ok
 }

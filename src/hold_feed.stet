@@ -2,6 +2,7 @@
 import ./holds { Holds }
 import ./roster { Student }
 import ./stock { RemnantId, Stock }
+import ./turn_rules { holds_until, is_holder }
 
 pub type HoldNews = held(id: RemnantId, lapses_at: Moment) | released(RemnantId)
 
@@ -30,17 +31,45 @@ pub fn HoldFeed.take_news(
   holds: Holds,
   now: Moment,
 ) -> List<HoldNews> {
+  // The news is just the student's own running holds and releases that this connection hasn't had.
+  claim every id: Int {
+    every time: Moment {
+      result.has(:held(id, time))
+        == (holds_until(holds, id, student.name, time) and now < time and not (old @held).has(id))
+    }
+  }
+
+  claim every id: Int {
+    result.has(:released(id))
+      == (holds.releases.has((student.name, id)) and not (old @released).has(id))
+  }
+
+  // Only what has already happened counts as told.
+  claim every id: Int {
+    @held.has(id) == is_holder(holds, id, student.name)
+      and @released.has(id) == holds.releases.has((student.name, id))
+  }
+
   released = holds.released_by(student)
-  ended = released.filter(id => not @released.has(id)).map(id => HoldNews.released(id))
+  var news = released.filter(id => not @released.has(id)).map(id => HoldNews.released(id))
 
   held = holds.held_by(student)
-  begun = held.filter_map(id => {
-    line = holds.line_of(id)
+  for at, id in held {
+    invariant every other: Int {
+      every time: Moment {
+        news.has(:held(other, time))
+          == (held[..at].has(other)
+            and holds_until(holds, other, student.name, time)
+            and now < time
+            and not @held.has(other))
+      }
+    }
 
     // A hold is over once it lapses, even if that isn't saved yet.
-    if @held.has(id) or line.lapses_at <= now { none } else { HoldNews.held(id, line.lapses_at) }
-  })
+    lapses_at = holds.line_of(id).lapses_at
+    if now < lapses_at and not @held.has(id) { news.push(:held(id, lapses_at)) }
+  }
 
   self = HoldFeed { held, released: Set.of(released), release_count: holds.release_count(student) }
-  ended + begun
+  news
 }

@@ -46,10 +46,14 @@ pub fn Holds.line_of(self, id: RemnantId) -> Line {
 }
 
 pub fn Holds.held_by(self, student: Student) -> List<RemnantId> {
+  claim every id: Int { result.has(id) == is_holder(self, id, student.name) }
+
   @lines.all_with_key(it => it.holder, student.name).keys()
 }
 
 pub fn Holds.released_by(self, student: Student) -> List<RemnantId> {
+  claim every id: Int { result.has(id) == @releases.has((student.name, id)) }
+
   @releases.all().under(student.name).keys().map(((_, id)) => id)
 }
 
@@ -76,6 +80,20 @@ pub fn Holds.all_places(self) -> List<Place> {
 }
 
 pub fn Holds.places_of(self, student: Student) -> List<Place> {
+  // They're all the student's own places, and only a holder's has a time.
+  claim every place in result {
+    place.student == student.name
+      and @lines.row(place.remnant_id) is some(line)
+      and line.students.find(student.name) == some(place.number - 1)
+      and place.lapses_at == if place.number == 1 { some(line.lapses_at) } else { none }
+  }
+
+  claim every id: Int {
+    if is_in_line(self, id, student.name) {
+      any place in result { place.remnant_id == id }
+    }
+  }
+
   @lines.all().to_list().filter_map(((id, line)) => {
     line.students.find(student.name).map(at => line.place(id, at))
   })

@@ -75,6 +75,18 @@ pub fn parse(line: [u8]) -> Request {
     typed.size == 2 and typed[0] == "ACK" and means_number(typed[1], id)
   }
 
+  claim if succeeds and result is :for_student(:hold(id)) {
+    typed.size == 2 and typed[0] == "HOLD" and means_number(typed[1], id)
+  }
+
+  claim if succeeds and result is :for_student(:release(id)) {
+    typed.size == 2 and typed[0] == "RELEASE" and means_number(typed[1], id)
+  }
+
+  claim if succeeds and result is :for_staff(:release(id, holder)) {
+    typed.size == 3 and typed[0] == "RELEASE" and means_number(typed[1], id) and typed[2] == holder
+  }
+
   text = line.utf8() else fail Rejection.unknown
   words = text.words().list()
   match words {
