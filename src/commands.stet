@@ -267,8 +267,10 @@ pub fn leave_line(edit state: State, pass: Pass, id: RemnantId, timing: Timing) 
 }
 
 pub fn list_holds(state: State, pass: Pass) -> Text {
-  claim before replies.place_lines(places) {
-    every place in places { place.student == pass.name }
+  claim if succeeds {
+    any Holds.places_of(_, student) returned places {
+      student.name == pass.name and result == replies.place_lines(places) + replies.ok
+    }
   }
 
   replies.place_lines(state.holds.places_of(state.roster.admit(pass))) + replies.ok

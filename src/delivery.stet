@@ -121,7 +121,7 @@ fn send_sales(edit connection: Connection, edit feed: Feed) {
     }
   }
 
-  // Nothing else is called sold.
+  // Nothing else is called sold. All that goes with them is the news of holds.
   claim before Connection.send(_, line) {
     (any Feed.take_hold_news(_, _, _) returned news { line == replies.hold_lines(news) })
       or any Feed.take_sales(_, _) returned ids {
