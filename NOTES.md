@@ -1,7 +1,7 @@
 # Notes
 
 ## Open questions about the spec
-None.
+- What becomes of a flaw that `SELLPART` cuts through? The ticket only has flaws on one side or the other. For now the rest keeps the part that's on it, at Y 0, or a piece could be laid over it, against rule 2. A flaw that ends exactly at the cut goes with the buyer, so a piece may lie along that edge.
 
 ## Rules that must always hold
 1. My layout has every piece of my project, once each, at its full size and on the cloth.
@@ -14,6 +14,8 @@ None.
 8. While I hold a remnant, nobody else holds it or is sold it, even after a crash.
 9. Turns come in the order that we joined, and mine lasts its full time unless I buy the remnant, or I or staff release it.
 10. No line tells me another student's name or projects, and no other student can take away my place.
+11. When staff sell part of a remnant, the sale and the rest are saved together or not at all, even through a crash.
+12. If staff send `SELLPART` again because its reply was lost, nothing is cut twice.
 
 ## Other rules
 - A piece stays at least 1 mm from a flaw, since sharing an edge or a corner counts as touching. Two pieces may share an edge, which is one cut.
@@ -44,4 +46,10 @@ None.
 - The next hold begins when the end of the last one is saved, so never while the server is stopped. While a lapse can't be saved, its news waits, and `HOLDS` gets an error.
 - A connected student hears within 2 seconds that their hold has begun or ended, even during a long search.
 - A connection that's behind still gets `RELEASED` for a remnant that has since been sold, before its `SOLD`. So the record of a hold that was released or lapsed is kept for good.
-- A badly written name in `SELL` or `RELEASE` gets `ERR bad_name` before anything is looked up, as in any request.
+- A badly written name in `SELL`, `SELLPART` or `RELEASE` gets `ERR bad_name` before anything is looked up, as in any request.
+
+### Selling a part
+- `SELLPART` sells the old number just as `SELL` does, which ends its line. The rest is a new remnant under the next number, with the same name, width and print. Nobody is in line for it or has had a turn at it.
+- The rest keeps the flaws that are on it, in their order, measured from its new top edge.
+- A bad length gets `ERR bad_size`, even if the number or the name is bad too. Then come `SELL`'s refusals, and last `ERR nothing_left`, for the whole length or more. A full stock is no reason to refuse.
+- A repeat gets `ERR sold`, which doesn't give the rest's number. `STOCK` has it, under the same name.
