@@ -25,3 +25,9 @@ pub fn Rect.overlaps(self, other: Rect) -> Bool {
   min(min(other.right - @left, @right - other.left), min(other.bottom - @top, @bottom - other.top))
     > 0
 }
+
+// The part that's below the line at `y`, measured from that line, or none if there's no such part.
+pub fn Rect.below(self, y: Position) -> Rect? {
+  if @bottom <= y { return none }
+  Rect { ..self, top: max(@top, y) - y, bottom: @bottom - y }
+}

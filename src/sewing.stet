@@ -6,6 +6,12 @@ import ./name { Name }
 // the top edge.
 pub data Cloth { width: Length, length: Length, is_one_way: Bool, flaws: List<Rect> }
 
+// What's left once `cut` millimeters are taken off the top, or none if that's all of it.
+pub fn Cloth.below(self, cut: Length) -> Cloth? {
+  if cut >= @length { return none }
+  Cloth { ..self, length: @length - cut, flaws: @flaws.filter_map(flaw => flaw.below(cut)) }
+}
+
 // A pattern piece. If it follows the grain, its length has to run along the cloth's.
 pub data Piece { name: Name, width: Length, length: Length, follows_grain: Bool }
 
