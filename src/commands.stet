@@ -2,6 +2,7 @@
 // disk.
 import server/rules
 import server/saved_state { Tx }
+import ./geometry { Length }
 import ./holds { Holds, Timing }
 import ./lapses
 import ./name { Name }
@@ -12,7 +13,7 @@ import ./replies
 import ./requests { StaffCommand, StudentCommand }
 import ./roster { Pass, Roster }
 import ./state { State, database }
-import ./stock { RemnantId, Stock }
+import ./stock { Remnant, RemnantId, Stock }
 import ./turn_rules { gives_full_terms, has_lapsed, is_holder, keeps_others_places, keeps_place }
 
 pub fn run_for_staff(command: StaffCommand, hold_term: Duration) -> Text {
@@ -55,6 +56,13 @@ pub fn run_for_staff(command: StaffCommand, hold_term: Duration) -> Text {
       })
 
       replies.ok
+    }
+    :sell_part(id, length, buyer) => {
+      rest_id = database.change(rules.no_caller(), (state, tx) => {
+        sell_part(edit state, id, length, buyer, Timing { now: tx.now, term: hold_term })
+      })
+
+      "OK {rest_id}\n"
     }
     :release(id, holder) => {
       database.change(rules.no_caller(), (state, tx) => {
@@ -121,6 +129,23 @@ fn sell(edit state: State, id: RemnantId, buyer: Name?, timing: Timing) {
   state.holds.end_lapsed(timing)
   state.holds.end_for_sale(id, buyer)
   state.stock.sell(id)
+}
+
+// Returns the number of the rest. If it fails, the store drops the whole change, sale and all.
+fn sell_part(
+  edit state: State,
+  id: RemnantId,
+  length: Length,
+  buyer: Name?,
+  timing: Timing,
+) -> RemnantId {
+  state.stock.check_for_sale(id)
+  whole = state.stock.for_sale.get(id) else panic("the remnant is for sale")
+
+  // The sale comes first, since its refusals do, and it frees the name and a place in the stock.
+  sell(edit state, id, buyer, timing)
+  rest = whole.cloth.below(length) else fail Rejection.nothing_left
+  state.stock.publish(Remnant { name: whole.name, cloth: rest })
 }
 
 fn release(edit state: State, id: RemnantId, holder: Name, timing: Timing) {

@@ -30,6 +30,7 @@ pub table Rejection | explanation: Str {
   not_in_line       | "you aren't in that remnant's line"
   held              | "that remnant is held, so it's sold only to its holder"
   not_holder        | "that student doesn't hold that remnant"
+  nothing_left      | "that would leave nothing, so use SELL for the whole remnant"
 }
 
 // The client may be speaking another protocol or guessing tokens, so its later lines mustn't be

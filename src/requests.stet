@@ -24,6 +24,7 @@ pub type Credentials = staff(token: Text) | student(name: Name, token: Text)
 pub type StaffCommand =
   | publish(Remnant)
   | sell(id: RemnantId, buyer: Name?)
+  | sell_part(id: RemnantId, length: Length, buyer: Name?)
   | release(id: RemnantId, holder: Name)
   | list_stock
   | list_holds
@@ -99,6 +100,12 @@ pub fn parse(line: [u8]) -> Request {
     }
     ["SELL", id] => :for_staff(:sell(parse_remnant_id(id), none))
     ["SELL", id, buyer] => :for_staff(:sell(parse_remnant_id(id), parse_name(buyer)))
+    ["SELLPART", id, cut] | ["SELLPART", id, cut, _] => {
+      length = parse_length(cut)  // A bad length is refused before a bad number or name.
+      remnant_id = parse_remnant_id(id)
+      buyer = if words.size == 4 { some(parse_name(words[3])) } else { none }
+      :for_staff(:sell_part(remnant_id, length, buyer))
+    }
     ["RELEASE", id, holder] => :for_staff(:release(parse_remnant_id(id), parse_name(holder)))
     ["STOCK"] => :for_staff(:list_stock)
     ["ENROLL", name] => :for_staff(:enroll(parse_name(name)))
@@ -117,8 +124,8 @@ pub fn parse(line: [u8]) -> Request {
 }
 
 fn is_command(word: Str) -> Bool {
-  word is "PING" | "STAFF" | "STUDENT" | "PUBLISH" | "SELL" | "STOCK" | "ENROLL" | "REISSUE"
-    | "SUBSCRIBE" | "UNSUBSCRIBE" | "PROJECTS" | "ACK" | "HOLD" | "RELEASE" | "HOLDS"
+  word is "PING" | "STAFF" | "STUDENT" | "PUBLISH" | "SELL" | "SELLPART" | "STOCK" | "ENROLL"
+    | "REISSUE" | "SUBSCRIBE" | "UNSUBSCRIBE" | "PROJECTS" | "ACK" | "HOLD" | "RELEASE" | "HOLDS"
 }
 
 fn parse_name(word: Str) -> Name { Name.of(word) else fail Rejection.bad_name }

@@ -50,3 +50,18 @@ expect parse("SELL 1 Ann") fails Rejection.bad_name
 expect parse(
   each("HOLD", "HOLD 1 ann", "HOLDS 1", "RELEASE", "RELEASE 1 ann bo", "SELL 1 ann bo")
 ) fails Rejection.arguments
+
+test "a part sale has a number and a length, and may have a buyer" {
+  expect parse("SELLPART 7 1") == :for_staff(:sell_part(7, 1, none))
+  expect parse("SELLPART 7 100000 ann") == :for_staff(:sell_part(7, 100_000, "ann"))
+  expect parse(each("SELLPART", "SELLPART 7", "SELLPART 7 1 ann bo")) fails Rejection.arguments
+}
+
+test "a part sale is refused for its length, then its number, and then its buyer" {
+  length = each("0", "-1", "+1", "1.5", "100001", "9x9", "ann", "99999999999999999999")
+  expect parse(
+    "SELLPART {each("7", "linen")} {length} {each("", "ann", "Ann")}"
+  ) fails Rejection.bad_size
+  expect parse("SELLPART linen 1 Ann") fails Rejection.no_remnant
+  expect parse("SELLPART 7 1 Ann") fails Rejection.bad_name
+}
