@@ -1103,6 +1103,67 @@ test "whatever fails during a sale, the student hears of it exactly if it happen
   })
 }
 
+test "when three tills sell part of a remnant at once, it's cut once" {
+  with_server(() => {
+    _ = offer_wool("900x1000 plain")
+    for till in 0..3 { sign_in_staff("till-{till}") }
+    replies = simulate(
+      only: [],
+      () => tasks.map_index(3, till => send("till-{till}", "SELLPART 2 {till + 1}00")),
+    )
+
+    rejection = "ERR sold that remnant has been sold"
+    expect replies.sorted() == [rejection, rejection, "OK 3"]
+    winner = replies.find("OK 3") else panic("one till got OK")
+    rest = "900x{9 - winner}00 plain"
+    expect send("staff", "STOCK") == "REMNANT 3 wool {rest}\nOK"
+    expect_news("SOLD 2\n{wool_offer(3, rest)}")
+  })
+}
+
+test "nobody can take the name of a remnant as part of it is sold" {
+  with_server(() => {
+    expect send("staff", "PUBLISH wool 900x1000 plain") == "OK 1"
+    sign_in_staff("till")
+    replies = simulate(
+      only: [],
+      () => tasks.all(
+        () => send("staff", "SELLPART 1 400"),
+        () => send("till", "PUBLISH wool 10x10 plain"),
+      ),
+    )
+
+    expect replies == ("OK 2", "ERR exists that name is in use")
+  })
+}
+
+test "whatever fails during a part sale, all of it is saved or none, and a repeat cuts once" {
+  with_server(() => {
+    sign_ins = offer_wool("900x1000 plain")
+    until = hold("ann", 2)
+    (reply, heard) = simulate(() => (send("staff", "SELLPART 2 400 ann"), receive("bo")))
+
+    power_loss()
+    start([])
+    sign_in_staff("till")
+    listing = send("till", "STOCK\nHOLDS")
+    with_rest = "REMNANT 3 wool 900x600 plain\nOK\nOK"
+    if listing == with_rest {
+      expect not reply.starts_with("ERR unavailable ")
+      expect refusal("till", "SELLPART 2 400 ann") == "sold"
+    } else {
+      expect listing == "REMNANT 2 wool 900x1000 plain\nOK\nPLACE 2 ann 1 {until}\nOK"
+      expect not reply.starts_with("OK")
+        and not heard.contains("SOLD")
+        and not heard.contains("OFFER")
+      expect send("till", "SELLPART 2 400 ann") == "OK 3"
+    }
+
+    expect send("till", "STOCK\nHOLDS") == with_rest
+    expect news_at_sign_in("phone", sign_ins["bo"]) == "SOLD 2\n{wool_offer(3, "900x600 plain")}"
+  })
+}
+
 test "a student who stops reading holds nobody up, and misses nothing" {
   with_server(() => {
     _ = enroll("slow")

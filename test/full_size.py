@@ -251,7 +251,7 @@ def the_largest_projects_on_a_full_stock(staff):
     assert sorted(student.news()) == sorted({f"SOLD {number}" for _, number in offers})
 
 
-def main():
+def run(cases):
     server = subprocess.Popen(
         [os.environ["PROGRAM"], "--listen", f"127.0.0.1:{PORT}"],
         env={**os.environ, "STAFF_TOKENS": f"meg:{STAFF_TOKEN}"},
@@ -260,14 +260,7 @@ def main():
     try:
         assert server.stdout.readline().startswith(b"listening on ")
         staff = Client(f"STAFF {STAFF_TOKEN}")
-        for case in [
-            the_longest_request,
-            a_large_class,
-            a_busy_student_on_many_connections,
-            a_holder_whose_searches_are_queued,
-            a_student_who_keeps_hanging_up,
-            the_largest_projects_on_a_full_stock,
-        ]:
+        for case in cases:
             started = time.monotonic()
             case(staff)
             print(f"{case.__name__}: {time.monotonic() - started:.1f} s")
@@ -278,4 +271,11 @@ def main():
 
 
 if __name__ == "__main__":
-    main()
+    run([
+        the_longest_request,
+        a_large_class,
+        a_busy_student_on_many_connections,
+        a_holder_whose_searches_are_queued,
+        a_student_who_keeps_hanging_up,
+        the_largest_projects_on_a_full_stock,
+    ])
