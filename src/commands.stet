@@ -1,7 +1,8 @@
 // Carries out the commands of a client who has signed in. A write gets its reply only once it's on
 // disk.
 import server/rules
-import server/saved_state { Tx }
+import server/saved_state { Database, Tx }
+import ./cutting_rules { is_rest }
 import ./geometry { Length }
 import ./holds { Holds, Timing }
 import ./lapses
@@ -12,26 +13,50 @@ import ./rejection { Rejection }
 import ./replies
 import ./requests { StaffCommand, StudentCommand }
 import ./roster { Pass, Roster }
+import ./sewing { Cloth }
 import ./state { State, database }
 import ./stock { Remnant, RemnantId, Stock }
 import ./turn_rules { gives_full_terms, has_lapsed, is_holder, keeps_others_places, keeps_place }
 
 pub fn run_for_staff(command: StaffCommand, hold_term: Duration) -> Text {
-  claim before Stock.publish(_, remnant) { command == :publish(remnant) }
-  claim before Stock.sell(_, id) { command is :sell(asked, _) and asked == id }
+  // All that goes on sale is the remnant that was given, or the rest that's left by the given cut.
+  claim before Stock.publish(_, remnant) {
+    command == :publish(remnant)
+      or (command is :sell_part(_, length, _)
+        and any Cloth.below(_, cut) returned some(rest) { cut == length and rest == remnant.cloth })
+  }
+
+  claim before Stock.sell(_, id) {
+    command is :sell(asked, _) | :sell_part(asked, _, _) and asked == id
+  }
+
   claim before sell(_, id, buyer, timing) {
-    command == :sell(id, buyer) and timing.term == hold_term
+    (command is :sell(asked, named) | :sell_part(asked, _, named)
+        and asked == id
+        and named == buyer)
+      and timing.term == hold_term
+  }
+
+  claim before sell_part(_, id, length, buyer, timing) {
+    command == :sell_part(id, length, buyer) and timing.term == hold_term
   }
 
   claim before release(_, id, holder, timing) {
     command == :release(id, holder) and timing.term == hold_term
   }
 
+  // The sale and the rest are one change to the store.
+  claim if command is :sell_part(_, _, _) { Database<State>.change.calls.size == 1 }
+
   // OK means that it was done.
   claim if succeeds and command is :sell(_, _) { Stock.sell returned _ }
   claim if succeeds and command is :release(_, _) { Holds.release returned _ }
   claim if succeeds and command is :publish(_) {
     any Stock.publish(_, _) returned id { result == "OK {id}\n" }
+  }
+
+  claim if succeeds and command is :sell_part(_, _, _) {
+    any sell_part(_, _, _, _, _) returned id { result == "OK {id}\n" }
   }
 
   // The token that's handed out is the one that was saved, for that student.
@@ -139,6 +164,39 @@ fn sell_part(
   buyer: Name?,
   timing: Timing,
 ) -> RemnantId {
+  spec before = old state
+
+  // The old number is sold as by SELL, and only if it was for sale, so a repeat cuts nothing.
+  claim if succeeds { sell(_, id, buyer, timing) returned _ }
+  claim if succeeds and before.stock.is_numbered() { state.stock.is_sold(id) }
+  claim if not before.stock.for_sale.has(id) { fails and identical(state, before) }
+
+  // The rest has the next number, and no other remnant is affected.
+  claim if succeeds {
+    result == before.stock.last_id + 1
+      and before.stock.for_sale.row(id) is some(original)
+      and state.stock.for_sale.row(result) is some(left)
+      and left.name == original.name
+      and is_rest(left.cloth, original.cloth, length)
+  }
+
+  claim every other: Int {
+    other == id
+      or (succeeds and other == result)
+      or state.stock.for_sale.row(other) == before.stock.for_sale.row(other)
+  }
+
+  claim if succeeds and before.stock.is_numbered() and before.has_sound_lines() {
+    not state.holds.lines.has(result)
+  }
+
+  // If SELL would take it and something would be left, it isn't refused, even with a full stock.
+  claim if before.stock.for_sale.row(id) is some(original)
+      and length < original.cloth.length
+      and before.stock.is_within_limits() {
+    succeeds or sell failed
+  }
+
   state.stock.check_for_sale(id)
   whole = state.stock.for_sale.get(id) else panic("the remnant is for sale")
 

@@ -1,5 +1,5 @@
-// What a layout has to be like. Only claims use these definitions, and they call none of the code
-// that they judge.
+// What a layout has to be like, and what's left when part of a cloth is sold. Only claims use these
+// definitions, and they call none of the code that they judge.
 import ./geometry { Rect }
 import ./sewing { Cloth, Cut, Piece }
 
@@ -50,6 +50,23 @@ pub spec fn is_good_layout(cuts: [Cut], pieces: [Piece], cloth: Cloth) -> Bool {
     and every cut in cuts { is_good_cut(cut, cloth) }
 }
 
+// Whether `rest` is what lies below a cut across `whole`, that far from its top.
+pub spec fn is_rest(rest: Cloth, whole: Cloth, cut: Int) -> Bool {
+  kept = whole.flaws.filter(flaw => flaw.bottom > cut)
+  rest.width == whole.width
+    and rest.length == whole.length - cut
+    and rest.is_one_way == whole.is_one_way
+    and rest.flaws.size == kept.size
+    and every at, flaw in rest.flaws { is_moved_up(flaw, kept[at], cut) }
+}
+
+spec fn is_moved_up(moved: Rect, flaw: Rect, cut: Int) -> Bool {
+  moved.left == flaw.left
+    and moved.right == flaw.right
+    and moved.top == (if flaw.top < cut { 0 } else { flaw.top - cut })
+    and moved.bottom == flaw.bottom - cut
+}
+
 // ## The harm that those rules prevent, said of each point of the cloth
 
 spec fn has_square_at(rect: Rect, x: Int, y: Int) -> Bool {
@@ -75,4 +92,19 @@ pub proof fn the_scissors_stay_on_sound_cloth(cut: Cut, cloth: Cloth, x: Int, y:
   require is_good_cut(cut, cloth), has_point(cut.place, x, y)
   claim 0 <= x <= cloth.width and 0 <= y <= cloth.length
   claim every flaw in cloth.flaws { not has_point(flaw, x, y) }
+}
+
+spec fn is_flawed_at(cloth: Cloth, x: Int, y: Int) -> Bool {
+  any flaw in cloth.flaws { has_square_at(flaw, x, y) }
+}
+
+pub proof fn a_cut_neither_hides_a_flaw_nor_makes_one(
+  rest: Cloth,
+  whole: Cloth,
+  cut: Size,
+  x: Int,
+  y: Size,
+) {
+  require is_rest(rest, whole, cut)
+  claim is_flawed_at(rest, x, y) == is_flawed_at(whole, x, y + cut)
 }

@@ -39,6 +39,7 @@ claim never uses commands.hold except [commands.run_for_student]
 claim never uses commands.leave_line except [commands.run_for_student]
 claim never uses commands.release except [commands.run_for_staff]
 claim never uses commands.sell except [commands.run_for_staff]
+claim never uses commands.sell_part except [commands.run_for_staff]
 claim never uses commands.run_for_staff except [Session.respond]
 claim never uses commands.run_for_student except [Session.respond]
 claim never uses Session.respond except [talk.handle_connection]

@@ -72,6 +72,13 @@ pub fn parse(line: [u8]) -> Request {
       and means_number(typed[1], id)
   }
 
+  claim if succeeds and result is :for_staff(:sell_part(id, length, buyer)) {
+    (if buyer is some(name) { typed.size == 4 and typed[3] == name } else { typed.size == 3 })
+      and typed[0] == "SELLPART"
+      and means_number(typed[1], id)
+      and means_number(typed[2], length)
+  }
+
   claim if succeeds and result is :for_student(:acknowledge_sale(id)) {
     typed.size == 2 and typed[0] == "ACK" and means_number(typed[1], id)
   }

@@ -1,4 +1,5 @@
 // The things that the broker matches.
+import ./cutting_rules { is_rest }
 import ./geometry { Length, Rect }
 import ./name { Name }
 
@@ -8,6 +9,9 @@ pub data Cloth { width: Length, length: Length, is_one_way: Bool, flaws: List<Re
 
 // What's left once `cut` millimeters are taken off the top, or none if that's all of it.
 pub fn Cloth.below(self, cut: Length) -> Cloth? {
+  claim (result is none) == (cut >= @length)
+  claim if result is some(rest) { is_rest(rest, self, cut) }
+
   if cut >= @length { return none }
   Cloth { ..self, length: @length - cut, flaws: @flaws.filter_map(flaw => flaw.below(cut)) }
 }

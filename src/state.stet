@@ -46,6 +46,11 @@ pub State is saved_state.Stored {
       proved require if before.stock.is_numbered() { after.stock.is_numbered() }
     }
 
+    // So the rest of a remnant can always take its name and its place.
+    if not tx.skips_proof {
+      proved require if before.stock.is_within_limits() { after.stock.is_within_limits() }
+    }
+
     if not tx.skips_proof {
       proved require if before.has_sound_lines() { after.has_sound_lines() }
       proved require if before.has_sound_lines() { keeps_order(before.holds, after.holds) }
@@ -60,8 +65,10 @@ pub State is saved_state.Stored {
 
 pub proof fn a_new_stock_is_numbered() { claim State {}.stock.is_numbered() }
 
+pub proof fn a_new_stock_is_within_limits() { claim State {}.stock.is_within_limits() }
+
 // Each line is for a remnant that's for sale, and everyone in it will hear of that sale.
-spec fn State.has_sound_lines(self) -> Bool {
+pub spec fn State.has_sound_lines(self) -> Bool {
   has_one_turn_each(@holds) and every id: Int {
     every name: Name {
       if is_in_line(@holds, id, name) {

@@ -37,6 +37,17 @@ pub spec fn Stock.is_numbered(self) -> Bool {
   }
 }
 
+// At most 2,000 are for sale, and no two have the same name.
+pub spec fn Stock.is_within_limits(self) -> Bool {
+  @for_sale.size() <= 2_000 and every id: Int {
+    every other: Int {
+      if @for_sale.row(id) is some(first) and @for_sale.row(other) is some(second) {
+        id == other or first.name != second.name
+      }
+    }
+  }
+}
+
 // Whether this is `earlier` after any number of sales and new remnants.
 pub spec fn Stock.follows(self, earlier: Stock) -> Bool {
   @last_id >= earlier.last_id and every id: Int {
