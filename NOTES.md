@@ -53,3 +53,4 @@
 - The rest keeps the flaws that are on it, in their order, measured from its new top edge.
 - A bad length gets `ERR bad_size`, even if the number or the name is bad too. Then come `SELL`'s refusals, and last `ERR nothing_left`, for the whole length or more. A full stock is no reason to refuse.
 - A repeat gets `ERR sold`, which doesn't give the rest's number. `STOCK` has it, under the same name.
+- A connection that's behind may be offered the rest before it hears that the old number is sold.
