@@ -1,5 +1,43 @@
 # Reviews
 
+## 2027-01-08, of 063072b
+
+A second review of the same code, which looked where the one below didn't. Two more bugs, both about a student with several connections.
+
+### Bugs
+
+**1. A connection that's told `HELD` may never hear that the remnant was sold.**
+- Input:
+  - Staff publish 200 remnants of `1000x1000 plain 20x20@250,250 20x20@500,500 20x20@750,750`, and then `wide 2000x1000 plain`, which is 201.
+  - On her laptop, Ann subscribes one quilt of 100 `free` pieces, one of each size from 91x91 to 100x100. She's offered 201, and holds it.
+  - She also signs in on her phone, whose search takes about a second. It hears `HELD 201 TIME` before the search reaches 201.
+  - Staff then send `SELL 201 ann`. The laptop hears `SOLD 201`, and sends `ACK 201` at once.
+- Right answer: the phone hears `SOLD 201` too. NOTES.md says that each of a student's connections gets the news, and that a connected student hears when their hold has ended.
+- What happened: in 10 runs of 10, the phone heard nothing after `HELD`, even after a `PING` and a later sale. So it goes on showing a hold on cloth that's sold. Without the laptop's `ACK`, it heard `SOLD 201` in 5 of 5.
+- This isn't the delay of the earlier bug 2, since the news never comes. I didn't see it with three small projects.
+
+**2. After `REISSUE`, whoever had the old token can keep the student out.** It takes someone who means to, but a stolen token is what `REISSUE` is for.
+- Input:
+  - With Ann's token, someone fills her 20 projects, each with 100 pieces that have 40-character names.
+  - They sign in as her on 20 connections, and send 200 lines of `PROJECTS` on each without reading the replies.
+  - Staff send `REISSUE ann`, and Ann signs in with the new token.
+- Right answer: `OK`. README.md says that `REISSUE` "ends their connections", and with 20 idle ones she does get in at once.
+- What happened: she got `ERR too_many_sign_ins`, which tells her to close a connection that isn't hers. A second `REISSUE` didn't help. She got in after 58 s if they read nothing, and after 8 minutes if they read up to 4 KB every 20 s, with a 2 KB receive buffer.
+
+### Known gaps, for the owner to decide
+- **Sales that are never acknowledged slow each later sale.** With 200 students connected, who each had 10,000 of them, a sale kept the server busy for 0.25 s, against 0.05 s at 2,000. Each of them is also sent again at every sign-in.
+- **Half a line closes a signed-in connection after 30 s,** with `BYE idle`. That would catch someone whose terminal sends each key as it's typed. Neither README.md nor NOTES.md mentions it.
+
+### What else I tried
+- Data from the release before holds, after a kill and after a stop. It opens, and its offers count. That release refuses to open data that has lines.
+- Odd values of `--hold-seconds` and `STAFF_TOKENS`, and a stop while 20 connections search.
+- 300 connected students with 20 ordinary projects each during 200 `PUBLISH`es, and with 5 each during 1,999. News of a hold took 0.12 s at most.
+- News of a hold behind half a line, and in the middle of 10,000 `ACK`s.
+- A student who floods 19 connections with `PING`, `PROJECTS`, `HOLD` or changes of project, and a kill during the last. Others were still served at once.
+- A hang-up during a search, with requests queued. The search ends with 100 KB of them, but goes on with 1 MB.
+- A store that has filled its memory limit. Sales, `ACK` and `REISSUE` work, staff's `RELEASE` and most additions get `ERR unavailable`, and it restarts.
+- A hunt for the slowest flaws and pieces. The worst took 35 ms a remnant, which would be 23 minutes at all the limits, about as README.md says.
+
 ## 2027-01-08, of e3bc81c
 
 Two bugs, both about waiting. I found no bad layout, lost sale or panic. Times are from the built server on 4 cores.
