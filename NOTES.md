@@ -1,7 +1,7 @@
 # Notes
 
 ## Open questions about the spec
-- What becomes of a flaw that `SELLPART` cuts through? The ticket only has flaws on one side or the other. For now the rest keeps the part that's on it, at Y 0, or a piece could be laid over it, against rule 2. A flaw that ends exactly at the cut goes with the buyer, so a piece may lie along that edge.
+None.
 
 ## Rules that must always hold
 1. My layout has every piece of my project, once each, at its full size and on the cloth.
@@ -51,6 +51,7 @@
 ### Selling a part
 - `SELLPART` sells the old number just as `SELL` does, which ends its line. The rest is a new remnant under the next number, with the same name, width and print. Nobody is in line for it or has had a turn at it.
 - The rest keeps the flaws that are on it, in their order, measured from its new top edge.
+- Of a flaw that's cut through, the rest keeps the lower part, at Y 0. A flaw that ends exactly at the cut goes with the buyer, so a piece may lie along that edge.
 - A bad length gets `ERR bad_size`, even if the number or the name is bad too. Then come `SELL`'s refusals, and last `ERR nothing_left`, for the whole length or more. A full stock is no reason to refuse.
 - A repeat gets `ERR sold`, which doesn't give the rest's number. `STOCK` has it, under the same name.
 - A connection that's behind may be offered the rest before it hears that the old number is sold.
