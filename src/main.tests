@@ -864,6 +864,20 @@ test "a part sale's refusals come in order and change nothing, and a repeat cuts
   })
 }
 
+test "a bad length is refused with advice on lengths, and a bad size with advice on sizes" {
+  with_server(() => {
+    for length in ["900x100", "0", "50cm"] {
+      expect send("staff", "SELLPART 99 {length}")
+        == "ERR bad_size a length is one whole number of millimeters, from 1 to 100000"
+    }
+
+    for cloth in ["900 plain", "900x0 plain", "900x50cm plain", "9x9 plain 0x1@0,0"] {
+      expect send("staff", "PUBLISH x {cloth}")
+        == "ERR bad_size a size is WIDTHxLENGTH, in whole millimeters from 1 to 100000"
+    }
+  })
+}
+
 test "a part sale survives a crash, and a student who was away hears of it and of the rest" {
   with_server(() => {
     sign_ins = offer_wool("900x550 one-way")
