@@ -95,6 +95,9 @@ pub fn parse(line: [u8]) -> Request {
     typed.size == 3 and typed[0] == "RELEASE" and means_number(typed[1], id) and typed[2] == holder
   }
 
+  // Only a request that takes a WIDTHxLENGTH is ever told to write one.
+  claim if fails :bad_size { typed[0] == "PUBLISH" or typed[0] == "SUBSCRIBE" }
+
   text = line.utf8() else fail Rejection.unknown
   words = text.words().list()
   match words {
