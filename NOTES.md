@@ -52,6 +52,6 @@ None.
 - `SELLPART` sells the old number just as `SELL` does, which ends its line. The rest is a new remnant under the next number, with the same name, width and print. Nobody is in line for it or has had a turn at it.
 - The rest keeps the flaws that are on it, in their order, measured from its new top edge.
 - Of a flaw that's cut through, the rest keeps the lower part, at Y 0. A flaw that ends exactly at the cut goes with the buyer, so a piece may lie along that edge.
-- A bad length gets `ERR bad_size`, even if the number or the name is bad too. Then come `SELL`'s refusals, and last `ERR nothing_left`, for the whole length or more. A full stock is no reason to refuse.
+- A bad length gets `ERR bad_size a length is one whole number of millimeters, from 1 to 100000`, even if the number or the name is bad too. Then come `SELL`'s refusals, and last `ERR nothing_left`, for the whole length or more. A full stock is no reason to refuse.
 - A repeat gets `ERR sold`, which doesn't give the rest's number. `STOCK` has it, under the same name.
 - A connection that's behind may be offered the rest before it hears that the old number is sold.

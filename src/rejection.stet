@@ -1,9 +1,10 @@
-// Why a request was rejected. The client gets "ERR", the case's name and the explanation.
+// Why a request was rejected. The client gets "ERR", the code and the explanation.
 pub table Rejection | explanation: Str {
   unknown           | "there's no such command"
   arguments         | "that's the wrong number of arguments"
   bad_name          | "a name is 1 to 40 lower-case letters, digits or hyphens"
   bad_size          | "a size is WIDTHxLENGTH, in whole millimeters from 1 to 100000"
+  bad_length        | "a length is one whole number of millimeters, from 1 to 100000"
   bad_print         | "a print is plain or one-way"
   bad_flaw          | "a flaw is WIDTHxLENGTH@X,Y and lies on the remnant"
   bad_piece         | "a piece is NAME:WIDTHxLENGTH:grain or NAME:WIDTHxLENGTH:free"
@@ -31,6 +32,10 @@ pub table Rejection | explanation: Str {
   held              | "that remnant is held, so it's sold only to its holder"
   not_holder        | "that student doesn't hold that remnant"
   nothing_left      | "that would leave nothing, so use SELL for the whole remnant"
+}
+
+pub fn Rejection.code(self) -> Str {
+  if self is :bad_length { "bad_size" } else { @name }
 }
 
 // The client may be speaking another protocol or guessing tokens, so its later lines mustn't be

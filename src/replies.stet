@@ -18,7 +18,7 @@ pub const ok = "OK\n"
 pub const not_saved = "ERR unavailable nothing was saved, so try again later\n"
 pub const maybe_saved = "ERR unsure that may or may not have been saved\n"
 
-pub fn rejected(reason: Rejection) -> Text { "ERR {reason.name} {reason.explanation}\n" }
+pub fn rejected(reason: Rejection) -> Text { "ERR {reason.code()} {reason.explanation}\n" }
 
 pub fn remnant_line(id: RemnantId, remnant: Remnant) -> Text {
   "REMNANT {id} {remnant_words(remnant)}\n"

@@ -111,7 +111,8 @@ pub fn parse(line: [u8]) -> Request {
     ["SELL", id] => :for_staff(:sell(parse_remnant_id(id), none))
     ["SELL", id, buyer] => :for_staff(:sell(parse_remnant_id(id), parse_name(buyer)))
     ["SELLPART", id, cut] | ["SELLPART", id, cut, _] => {
-      length = parse_length(cut)  // A bad length is refused before a bad number or name.
+      // A bad length is refused before a bad number or name.
+      length = read_length(cut) else fail Rejection.bad_length
       remnant_id = parse_remnant_id(id)
       buyer = if words.size == 4 { some(parse_name(words[3])) } else { none }
       :for_staff(:sell_part(remnant_id, length, buyer))
@@ -152,13 +153,13 @@ fn parse_size(word: Str) -> (Length, Length) {
   }
 
   [width, length] = word.split('x').list() else fail Rejection.bad_size
-  (parse_length(width), parse_length(length))
+  (
+    read_length(width) else fail Rejection.bad_size,
+    read_length(length) else fail Rejection.bad_size,
+  )
 }
 
-fn parse_length(word: Str) -> Length {
-  number = word.parse_digits(10) else fail Rejection.bad_size
-  Length.of(number) else fail Rejection.bad_size
-}
+fn read_length(word: Str) -> Length? { Length.of(try word.parse_digits(10)) }
 
 spec fn is_allowed(cloth: Cloth) -> Bool {
   cloth.flaws.size <= 50

@@ -61,7 +61,7 @@ test "a part sale is refused for its length, then its number, and then its buyer
   length = each("0", "-1", "+1", "1.5", "100001", "9x9", "ann", "99999999999999999999")
   expect parse(
     "SELLPART {each("7", "linen")} {length} {each("", "ann", "Ann")}"
-  ) fails Rejection.bad_size
+  ) fails Rejection.bad_length
   expect parse("SELLPART linen 1 Ann") fails Rejection.no_remnant
   expect parse("SELLPART 7 1 Ann") fails Rejection.bad_name
 }

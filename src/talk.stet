@@ -39,7 +39,7 @@ pub fn handle_connection(
   var session = Session.stranger, seat: Seat? = none
   loop {
     line = read_request(edit connection, edit session) catch Rejection(reason) {
-      return connection.send("BYE {reason.name}\n")
+      return connection.send("BYE {reason.code()}\n")
     }
 
     reply = if line.trim().is_empty() {
