@@ -211,6 +211,15 @@ fn Feed.is_behind_on_holds(self, state: State) -> Bool {
 }
 
 pub fn Feed.take_hold_news(edit self, state: State, now: Moment) -> List<HoldNews> {
+  // Whatever is told of is remembered until its sale, and nothing is forgotten.
+  claim if succeeds {
+    every news in result { @shown.has(news.remnant_id()) }
+  }
+
+  claim every id: Int {
+    if (old @shown).has(id) { @shown.has(id) }
+  }
+
   if not @is_behind_on_holds(state) { return [] }
   @holds.take_news(state.roster.admit(@pass), state.holds, now)
 }

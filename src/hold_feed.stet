@@ -6,6 +6,12 @@ import ./turn_rules { holds_until, is_holder }
 
 pub type HoldNews = held(id: RemnantId, lapses_at: Moment) | released(RemnantId)
 
+pub fn HoldNews.remnant_id(self) -> RemnantId {
+  match self {
+    :held(id, _) | :released(id) => id
+  }
+}
+
 pub type HoldFeed {
   // The holds and the releases that there's no more to say about.
   held: List<RemnantId> = [],

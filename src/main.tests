@@ -746,6 +746,52 @@ test "a connection that's behind hears that its hold was released before it hear
   })
 }
 
+// Gives a student 20 projects that fit nothing, and whose listing is more than the network holds.
+fn subscribe_long_listing(student: Str) {
+  pieces = " {"p".repeat(40)}:999x999:free".repeat(100)
+  for number in 1..=20 {
+    expect send(student, "SUBSCRIBE tent-{number}{pieces}") == "OK"
+  }
+}
+
+// Leaves a connection waiting to send a long listing, so that it looks for no news until it's read.
+fn stall(connection: Str) { _ = write_bytes(connection, "PROJECTS\n", 0s) }
+
+// Every way in which a connection can tell of a remnant.
+type Mention = offer | held | released | place | reply_to_hold
+
+test "a connection that has told of a remnant tells of its sale, whatever another acknowledges" {
+  with_server(() => {
+    sign_ins = enroll_class()
+    mention = each(Mention.all)
+    buyer = if mention is :held { "ann" } else { "bo" }
+    if mention is :held | :released { _ = hold("ann", 1) }
+    if mention is :released { expect send("ann", "RELEASE 1") == "OK\nRELEASED 1" }
+    if buyer == "bo" { _ = hold("bo", 1) }
+    if mention is :place { expect send("ann", "HOLD 1") == "OK 2" }
+    if mention is not :offer { expect send("ann", "UNSUBSCRIBE bag") == "OK" }
+
+    (request, told) = match mention {
+      :offer => ("", bag_offer(1))
+      :held => ("", "HELD 1 {time_in(send("ann", "HOLDS"))}")
+      :released => ("", "RELEASED 1")
+      :place => ("HOLDS", "PLACE 1 ann 2\nOK")
+      :reply_to_hold => ("HOLD 1", "OK 2")
+    }
+
+    expect send("phone", "{sign_ins["ann"]}\n{request}") == "OK\n{told}"
+    if mention is :offer { expect send("ann", "UNSUBSCRIBE bag") == "OK" }
+    subscribe_long_listing("ann")
+    if each(true, false) { stall("phone") }
+
+    expect send("staff", "{each("SELL 1", "SELLPART 1 100")} {buyer}").starts_with("OK")
+    expect send("ann", "ACK 1") == "SOLD 1\nOK"
+    heard = "{receive("phone")}\n{send("phone", "PING\nHOLDS\nACK 1")}"
+    expect heard.count("SOLD") == 1 and heard.ends_with("SOLD 1\nOK\nOK\nOK")
+    expect send("tablet", sign_ins["ann"]) == "OK"
+  })
+}
+
 test "news of a hold doesn't wait for an offer that can't be saved" {
   with_server(() => {
     sign_ins = enroll_class()
