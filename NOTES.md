@@ -16,6 +16,7 @@ None.
 10. No line tells me another student's name or projects, and no other student can take away my place.
 11. When staff sell part of a remnant, the sale and the rest are saved together or not at all, even through a crash.
 12. If staff send `SELLPART` again because its reply was lost, nothing is cut twice.
+13. A connection that has told me of a remnant tells me of its sale, whatever I've acknowledged on another, and says no more of it afterwards.
 
 ## Other rules
 - A piece stays at least 1 mm from a flaw, since sharing an edge or a corner counts as touching. Two pieces may share an edge, which is one cut.
@@ -28,6 +29,7 @@ None.
 - A student gets an offer for each project that fits a remnant, and each is laid out as if it had the remnant to itself. They get one `SOLD` for all of them.
 - If a connection breaks or a project is dropped just as an offer is sent, the student may hear of the sale of a remnant that they never saw, and may hold it.
 - A student may be signed in on several connections, and each gets the news. Rule 6 is about the order on one connection.
+- In rule 13, a connection tells of a remnant by `OFFER`, `HELD`, `RELEASED`, a `PLACE` line or its `OK` to `HOLD`. It sends that `SOLD` once. One that signs in after the `ACK` hears nothing of the remnant.
 - Once a project is dropped or replaced, no connection starts to send an offer for its old pieces.
 - No two remnants for sale have the same name, and nor do two of one student's projects. A sold remnant's name can be used again, but its number can't.
 - A remnant can't be edited or withdrawn. To correct one, sell it and publish it again.

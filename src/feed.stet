@@ -18,7 +18,7 @@ pub type Feed {
   // The last remnant that each project was tried on.
   searched_through: Map<ProjectId, RemnantId> = Map(),
 
-  // The remnants that this connection was offered, until it hears of their sale. The offer book
+  // The remnants that this connection has told of, until it hears of their sale. The offer book
   // isn't enough, since the student may acknowledge a sale on a quicker connection.
   shown: Set<RemnantId> = Set(),
 
@@ -221,7 +221,14 @@ pub fn Feed.take_hold_news(edit self, state: State, now: Moment) -> List<HoldNew
   }
 
   if not @is_behind_on_holds(state) { return [] }
-  @holds.take_news(state.roster.admit(@pass), state.holds, now)
+  news = @holds.take_news(state.roster.admit(@pass), state.holds, now)
+  @shown.extend(news.map(item => item.remnant_id()))
+  news
+}
+
+pub fn Feed.mark_places_shown(edit self, state: State) {
+  places = state.holds.places_of(state.roster.admit(@pass))
+  @shown.extend(places.map(place => place.remnant_id))
 }
 
 // ## Sales
@@ -234,7 +241,8 @@ pub fn Feed.is_behind_on_sales(self, state: State) -> Bool {
 pub fn Feed.take_sales(edit self, state: State) -> List<RemnantId> {
   claim succeeds == state.roster.accepts(@pass)
 
-  // They're just the sold remnants that the student was offered, and hasn't heard of here.
+  // They're just the sold remnants that the student was offered or that this connection told of,
+  // less those whose sales it has announced.
   claim if succeeds {
     every id: Int {
       result.has(id)

@@ -6,7 +6,7 @@ import ./commands
 import ./feed { Feed }
 import ./rejection { Rejection }
 import ./replies
-import ./requests { Credentials, Request }
+import ./requests { Credentials, Request, StudentCommand }
 import ./roster { Pass }
 import ./seats { Party }
 import ./state { database }
@@ -64,15 +64,28 @@ pub fn Session.respond(
       commands.run_for_staff(command, hold_term)
     }
     :for_student(command) => {
-      :student(feed) = self else fail Rejection.students_only
-      commands.run_for_student(feed.pass, command, hold_term)
+      :student(feed) = edit self else fail Rejection.students_only
+      respond_to_student(edit feed, command, hold_term)
     }
-    :list_holds => match self {
+    :list_holds => match edit self {
       :stranger => fail Rejection.staff_only
       :staff => commands.run_for_staff(:list_holds, hold_term)
-      :student(feed) => commands.run_for_student(feed.pass, :list_holds, hold_term)
+      :student(feed) => respond_to_student(edit feed, :list_holds, hold_term)
     }
   }
+}
+
+fn respond_to_student(edit feed: Feed, command: StudentCommand, hold_term: Duration) -> Text {
+  reply = commands.run_for_student(feed.pass, command, hold_term)
+
+  // These replies tell of a place in line, so this connection has to tell of the sale that ends it.
+  match command {
+    :hold(id) => feed.mark_shown(id)
+    :list_holds => feed.mark_places_shown(database.state())
+    else => {}
+  }
+
+  reply
 }
 
 fn sign_in(credentials: Credentials, socket: net.Conn, staff_tokens: config.Tokens) -> Session {
