@@ -182,28 +182,37 @@ def a_busy_student_on_many_connections(staff):
 
 
 def a_holder_whose_searches_are_queued(staff):
-    """Each connection hears of a hold in 2 seconds, though it waits longer for its turn to search."""
+    """Each connection hears in 2 seconds of a hold, and of its end however staff end it, though it
+    waits longer for its turn to search."""
+    endings = [
+        ("RELEASE {} holder", "RELEASED {}"),
+        ("SELL {} holder", "SOLD {}"),
+        ("SELLPART {} 1 holder", "SOLD {}"),
+    ]
     busy = enroll(staff, "holder")
     subscribe(busy, "mat", {"top": (2000, 9, "grain")})
-    number = staff.ask("PUBLISH wide 2000x9 plain")[1]
-    assert busy.ask(f"HOLD {number}")[1] == "1"
-    held = busy.read()
+    wides = [staff.ask(f"PUBLISH wide-{n} 2000x9 plain")[1] for n in range(len(endings))]
+    held = []
+    for number in wides:
+        assert busy.ask(f"HOLD {number}")[1] == "1"
+        held.append(busy.read())
     busy.ask("UNSUBSCRIBE mat")
-    stock = start_a_long_search(staff, busy, MAX_FLAWS)
+    start_a_long_search(staff, busy, MAX_FLAWS)
 
     started = time.monotonic()
     devices = [Client(busy.sign_in) for _ in range(DEVICE_COUNT - 1)]
-    assert all(device.read() == held for device in devices)
+    assert all(device.read() == line for device in devices for line in held)
     assert time.monotonic() - started < 2
 
-    staff.ask(f"RELEASE {number} holder")
-    started = time.monotonic()
-    assert all(device.read() == f"RELEASED {number}" for device in [busy] + devices)
-    assert time.monotonic() - started < 2
+    for number, (request, news) in zip(wides, endings):
+        staff.ask(request.format(number))
+        started = time.monotonic()
+        assert all(device.read() == news.format(number) for device in [busy] + devices)
+        assert (delay := time.monotonic() - started) < 2, (request, delay)
 
     staff.ask("REISSUE holder")
-    for number in stock + [number]:
-        staff.ask(f"SELL {number}")
+    for line in staff.ask("STOCK")[0]:
+        staff.ask(f"SELL {line.split()[1]}")
 
 
 def sign_in_and_hang_up(sign_in, last_words):
