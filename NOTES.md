@@ -46,7 +46,7 @@ None.
 - A held remnant is listed and offered as before, and is sold only to its holder. A sale ends its whole line.
 - A hold lasts 48 hours, or `--hold-seconds` as it was when the hold began, rounded up to a whole second. It goes by the machine's clock, and runs down while the server is stopped.
 - The next hold begins when the end of the last one is saved, so never while the server is stopped. While a lapse can't be saved, its news waits, and `HOLDS` gets an error.
-- A connected student hears within 2 seconds that their hold has begun or ended, even during a long search.
+- A connected student hears within 2 seconds that their hold has begun or ended, even during a long search. That includes its end by `SELL` or `SELLPART`.
 - A connection that's behind still gets `RELEASED` for a remnant that has since been sold, before its `SOLD`. So the record of a hold that was released or lapsed is kept for good.
 - A badly written name in `SELL`, `SELLPART` or `RELEASE` gets `ERR bad_name` before anything is looked up, as in any request.
 

@@ -18,8 +18,9 @@ import ./stock { RemnantId }
 
 const retry_delay = 5s
 
-// How long news of a hold may wait for offers. A student has to hear it within 2 seconds.
-const hold_news_delay = 500ms
+// How long news of a hold or a sale may wait for offers. A student has to hear within 2 seconds
+// that a hold has ended, even by a sale.
+const urgent_news_delay = 500ms
 
 // Sends news as it comes up, until the student sends a line, and returns that line.
 pub fn send_news_until_request(
@@ -88,14 +89,19 @@ fn catch_up(edit connection: Connection, edit feed: Feed) -> Bool {
   claim Feed.is_behind_on_sales called
   claim after Feed.is_behind_on_sales(_, _) returned true { send_sales called }
 
-  var client = Presence(), hold_news_at = Clock.monotonic() + hold_news_delay
+  var client = Presence(), urgent_news_at = Clock.monotonic() + urgent_news_delay
   loop {
     if feed.is_behind_on_sales(database.state()) { send_sales(edit connection, edit feed) }
 
     search = feed.next_search(database.state()) else break
-    send_offers(edit connection, edit feed, search, edit hold_news_at) catch error.Error(failure) {
+    send_offers(
+      edit connection,
+      edit feed,
+      search,
+      edit urgent_news_at,
+    ) catch error.Error(failure) {
       Log.line("can't record an offer: {failure}")
-      send_hold_news(edit connection, edit feed)
+      send_urgent_news(edit connection, edit feed)
       return false
     }
 
@@ -104,11 +110,16 @@ fn catch_up(edit connection: Connection, edit feed: Feed) -> Bool {
   }
 
   // This comes last so that a student who signs in has seen the remnant that it's about.
-  send_hold_news(edit connection, edit feed)
+  send_urgent_news(edit connection, edit feed)
   true
 }
 
-fn send_hold_news(edit connection: Connection, edit feed: Feed) {
+// Sends the news of holds and of sales.
+fn send_urgent_news(edit connection: Connection, edit feed: Feed) {
+  claim Feed.is_behind_on_sales called
+  claim after Feed.is_behind_on_sales(_, _) returned true { send_sales called }
+
+  if feed.is_behind_on_sales(database.state()) { return send_sales(edit connection, edit feed) }
   news = feed.take_hold_news(database.state(), Clock.now())
   if not news.is_empty() { connection.send(replies.hold_lines(news)) }
 }
@@ -151,7 +162,7 @@ fn send_offers(
   edit connection: Connection,
   edit feed: Feed,
   search: Search,
-  edit hold_news_at: MonotonicTime,
+  edit urgent_news_at: MonotonicTime,
 ) {
   // An offer is saved first, or a crash could leave a student with one that the server has
   // forgotten.
@@ -170,7 +181,7 @@ fn send_offers(
   }
 
   connection.flush()
-  found = run_beside_hold_news(edit connection, edit feed, search, edit hold_news_at) else {
+  found = run_beside_urgent_news(edit connection, edit feed, search, edit urgent_news_at) else {
     connection.mark_idle()  // Otherwise the connection is reset, which can lose what was sent.
     fail EndReason.draining
   }
@@ -183,12 +194,13 @@ fn send_offers(
   }
 }
 
-// A search may wait seconds for its turn, so meanwhile this sends the news of holds.
-fn run_beside_hold_news(
+// A search may wait seconds for its turn, so meanwhile this sends the urgent news. If that
+// includes the sale of one of the search's remnants, `record_offers` then leaves it out.
+fn run_beside_urgent_news(
   edit connection: Connection,
   edit feed: Feed,
   search: Search,
-  edit hold_news_at: MonotonicTime,
+  edit urgent_news_at: MonotonicTime,
 ) -> List<Offer>? {
   claim if succeeds and result is some(found) { identical(found, search.run()) }
 
@@ -196,10 +208,10 @@ fn run_beside_hold_news(
   has_ended = tasks.Notify.new()
   (_, found) = has_ended.watch(
     ending => tasks.all(
-      () => while ending.wait(hold_news_at - Clock.monotonic()) is :timed_out {
-        send_hold_news(edit connection, edit feed)
+      () => while ending.wait(urgent_news_at - Clock.monotonic()) is :timed_out {
+        send_urgent_news(edit connection, edit feed)
         connection.flush()
-        hold_news_at = Clock.monotonic() + hold_news_delay
+        urgent_news_at = Clock.monotonic() + urgent_news_delay
       },
       () => {
         offers = run_in_turn(search, pass)

@@ -11,7 +11,8 @@ import server/listener
 import server/saved_state
 import server/slots
 import ./commands
-import ./feed { Search }
+import ./delivery
+import ./feed { Feed, Search }
 import ./holds { Holds }
 import ./lapses
 import ./offer_book { OfferBook }
@@ -43,6 +44,9 @@ claim never uses commands.sell_part except [commands.run_for_staff]
 claim never uses commands.run_for_staff except [Session.respond]
 claim never uses commands.run_for_student except [Session.respond]
 claim never uses Session.respond except [talk.handle_connection]
+
+// A sale can end a hold, so the news of holds is never sent without a look for sales.
+claim never uses Feed.take_hold_news except [delivery.send_urgent_news, delivery.send_sales]
 
 // Packing is the only long work, and it always waits for its turn.
 claim before Search.run inside slots.run_when_free { true }
