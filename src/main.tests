@@ -294,6 +294,41 @@ test "a new token ends the connections that used the old one" {
   })
 }
 
+// Gives a student 20 projects that fit nothing, and whose listing is more than the network holds.
+fn subscribe_long_listing(student: Str) {
+  pieces = " {"p".repeat(40)}:999x999:free".repeat(100)
+  for number in 1..=20 {
+    expect send(student, "SUBSCRIBE tent-{number}{pieces}") == "OK"
+  }
+}
+
+// Leaves a connection waiting to send a long listing, so that it looks for no news until it's read.
+fn stall(connection: Str) { _ = write_bytes(connection, "PROJECTS\n", 0s) }
+
+// Checks that this line signs in on just 20 new connections, each at the first try.
+fn expect_twenty_sign_ins(prefix: Str, sign_in: Str) {
+  replies = tasks.map_index(20, device => send("{prefix}-{device}", sign_in))
+  expect replies == List<Text>.filled(20, "OK")
+  expect refusal("{prefix}-extra", sign_in) == "too_many_sign_ins"
+}
+
+test "twenty connections that read nothing don't keep a student out after a new token" {
+  with_server(() => {
+    old_sign_in = enroll("hal")
+    subscribe_long_listing("hal")
+    close("hal")
+    wait(1s)
+    for device in 0..20 {
+      expect send("thief-{device}", old_sign_in) == "OK"
+      _ = write_bytes("thief-{device}", "PROJECTS\n".repeat(200), 0s)
+    }
+
+    wait(3s)
+    expect_twenty_sign_ins("hal", "STUDENT hal {token_in(send("staff", "REISSUE hal"))}")
+    expect refusal("thief", old_sign_in) == "bad_token"
+  })
+}
+
 test "a student may listen for hours, and doesn't delay a shutdown" {
   with_server(() => {
     _ = enroll("ann")
@@ -745,17 +780,6 @@ test "a connection that's behind hears that its hold was released before it hear
     expect receive("slow").ends_with("END\nRELEASED 1\nSOLD 1")
   })
 }
-
-// Gives a student 20 projects that fit nothing, and whose listing is more than the network holds.
-fn subscribe_long_listing(student: Str) {
-  pieces = " {"p".repeat(40)}:999x999:free".repeat(100)
-  for number in 1..=20 {
-    expect send(student, "SUBSCRIBE tent-{number}{pieces}") == "OK"
-  }
-}
-
-// Leaves a connection waiting to send a long listing, so that it looks for no news until it's read.
-fn stall(connection: Str) { _ = write_bytes(connection, "PROJECTS\n", 0s) }
 
 // Every way in which a connection can tell of a remnant.
 type Mention = offer | held | released | place | reply_to_hold
