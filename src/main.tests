@@ -329,6 +329,33 @@ test "twenty connections that read nothing don't keep a student out after a new 
   })
 }
 
+type Conduct = listens | sends_half_a_line | ignores_a_reply | hangs_up
+type Pause = Int where 0 <= it <= 3_000
+
+test "a new token has all 20 connections, whatever those with older tokens do" (
+  generations: [List<Conduct>; 2],
+  pause_ms: Pause,
+) {
+  with_server(() => {
+    var sign_in = enroll("hal")
+    subscribe_long_listing("hal")
+    for age, conducts in generations {
+      for device, conduct in conducts.first_items(19) {
+        thief = "thief-{age}-{device}"
+        expect send(thief, sign_in) == "OK"
+        if conduct is :sends_half_a_line { _ = write_bytes(thief, "PI", 0s) }
+        if conduct is :ignores_a_reply | :hangs_up { stall(thief) }
+        if conduct is :hangs_up { close(thief) }
+      }
+
+      sign_in = "STUDENT hal {token_in(send("staff", "REISSUE hal"))}"
+      wait(Duration.from_ms(pause_ms))
+    }
+
+    expect_twenty_sign_ins("hal", sign_in)
+  })
+}
+
 test "a student may listen for hours, and doesn't delay a shutdown" {
   with_server(() => {
     _ = enroll("ann")

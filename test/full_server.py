@@ -96,6 +96,24 @@ def check_strangers_leave_room():
     assert Client().ask(sign_in) == strangers[0].ask(sign_in) == "OK"
 
 
+def check_a_replaced_token_leaves_room():
+    """On a full server, connections that read nothing give their places up after REISSUE."""
+    staff = sign_in_staff()
+    sign_ins = iter([enroll(staff, f"student-{number}") for number in range(MAX_FILES)])
+    thieves = connect_until(TOO_MANY_SIGN_INS, itertools.repeat(enroll(staff, "hal")))
+    for number in range(20):
+        assert thieves[0].ask(f"SUBSCRIBE quilt-{number}" + f" {'p' * 40}:9x9:free" * 100) == "OK"
+    for thief in thieves:
+        thief.socket.sendall(b"PROJECTS\n" * 200)
+    students = connect_until("BYE full", sign_ins)
+    time.sleep(3)
+
+    sign_in = f"STUDENT hal {staff.ask('REISSUE hal').removeprefix('OK ')}"
+    time.sleep(4)
+    assert len(connect_until("BYE full", itertools.repeat(sign_in))) == 20
+    assert all(student.ask("PING") == "OK" for student in students)
+
+
 def run_on_new_server(check):
     server = subprocess.Popen(
         [os.environ["PROGRAM"], "--listen", f"127.0.0.1:{PORT}", "--data", check.__name__],
@@ -113,5 +131,10 @@ def run_on_new_server(check):
 
 
 if __name__ == "__main__":
-    for check in [check_one_student_leaves_room, check_strangers_leave_room, check_eviction]:
+    for check in [
+        check_one_student_leaves_room,
+        check_strangers_leave_room,
+        check_a_replaced_token_leaves_room,
+        check_eviction,
+    ]:
         run_on_new_server(check)
