@@ -17,6 +17,7 @@ None.
 11. When staff sell part of a remnant, the sale and the rest are saved together or not at all, even through a crash.
 12. If staff send `SELLPART` again because its reply was lost, nothing is cut twice.
 13. A connection that has told me of a remnant tells me of its sale, whatever I've acknowledged on another, and says no more of it afterwards.
+14. Once my token is replaced, connections made with the old one can't stop me signing in.
 
 ## Other rules
 - A piece stays at least 1 mm from a flaw, since sharing an edge or a corner counts as touching. Two pieces may share an edge, which is one cut.
@@ -40,6 +41,7 @@ None.
 - After 30 wrong staff tokens, an Internet address gets one try every 2 seconds, and otherwise `ERR throttled`. Private addresses, and tokens of 16 bytes or more, are never throttled.
 - On a full server, a newcomer takes the place of someone who hasn't signed in and has been silent for 5 seconds, or else gets `BYE full`.
 - Clients who have sent a line but not signed in may hold half of the server's places. Beyond that, a first line that doesn't sign in gets `ERR sign_in_first`. That closes the connection, and so does `ERR too_many_sign_ins`, for a student's 21st.
+- Only the connections with a student's latest token count toward their 20, from the reply to `REISSUE` on.
 
 ### Holds
 - A student may be in 5 lines, each for a remnant that they were offered, and gets one turn at each remnant. Someone who leaves while waiting may join again, at the back.

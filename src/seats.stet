@@ -1,12 +1,13 @@
 // Limits the connections that each party holds, so that only staff could fill the server.
-import ./name { Name }
 import ./rejection { Rejection }
+import ./roster { Pass }
 
 // That leaves room for broken connections, which take a few minutes to be noticed.
 const max_per_student = 20
 
-// Clients who haven't signed in can't be told apart, so they're one party.
-pub type Party = strangers | staff | student(Name)
+// Clients who haven't signed in can't be told apart, so they're one party. A student's goes by
+// the token too, so that connections with an old one take no seats from the new one.
+pub type Party = strangers | staff | student(Pass)
 
 pub shared port Seats = SeatChart { reserve, release }
 

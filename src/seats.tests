@@ -1,3 +1,7 @@
+import ./name { Name }
+
+fn student(name: Name, token: Str = "token") -> Party { :student(Pass(name, token)) }
+
 // Takes seats on a server with 100 places, until the party is refused or has them all.
 fn take_all(party: Party) -> List<Seat?> {
   var taken = List<Seat?>()
@@ -11,9 +15,9 @@ fn take_all(party: Party) -> List<Seat?> {
 }
 
 test "each party has its own share, whatever the others hold" {
-  parties: List<Party> = [:strangers, :student("ann"), :student("bo"), :staff]
+  parties: List<Party> = [:strangers, student("ann"), student("ann", "new"), student("bo"), :staff]
   shares = parties.map(party => take_all(party))
-  expect shares.map(share => share.size) == [50, 20, 20, 100]
+  expect shares.map(share => share.size) == [50, 20, 20, 20, 100]
 }
 
 test "a seat is kept until its holder signs in or leaves" {
@@ -21,7 +25,7 @@ test "a seat is kept until its holder signs in or leaves" {
   assign(edit crowd[0], :strangers, 100)
   expect take_all(:strangers).is_empty()
 
-  assign(edit crowd[0], :student("ann"), 100)
+  assign(edit crowd[0], student("ann"), 100)
   _ = crowd.pop()
-  expect take_all(:strangers).size == 2 and take_all(:student("ann")).size == 19
+  expect take_all(:strangers).size == 2 and take_all(student("ann")).size == 19
 }

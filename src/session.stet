@@ -17,7 +17,7 @@ pub fn Session.party(self) -> Party {
   match self {
     :stranger => :strangers
     :staff => :staff
-    :student(feed) => :student(feed.pass.name)
+    :student(feed) => :student(feed.pass)
   }
 }
 
