@@ -41,7 +41,7 @@ None.
 - After 30 wrong staff tokens, an Internet address gets one try every 2 seconds, and otherwise `ERR throttled`. Private addresses, and tokens of 16 bytes or more, are never throttled.
 - On a full server, a newcomer takes the place of someone who hasn't signed in and has been silent for 5 seconds, or else gets `BYE full`.
 - Clients who have sent a line but not signed in may hold half of the server's places. Beyond that, a first line that doesn't sign in gets `ERR sign_in_first`. That closes the connection, and so does `ERR too_many_sign_ins`, for a student's 21st.
-- Only the connections with a student's latest token count toward their 20, from the reply to `REISSUE` on.
+- Only the connections with a student's latest token count toward their 20, from the reply to `REISSUE` on. One with an old token that's stuck on unread lines is reset after 2 to 4 seconds, with no `BYE`. Until it has closed, it still takes one of the server's places.
 
 ### Holds
 - A student may be in 5 lines, each for a remnant that they were offered, and gets one turn at each remnant. Someone who leaves while waiting may join again, at the back.

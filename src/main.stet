@@ -19,6 +19,7 @@ import ./offer_book { OfferBook }
 import ./privacy
 import ./projects { Projects }
 import ./roster { Roster }
+import ./seats
 import ./session { Session }
 import ./state { database }
 import ./stock { Stock }
@@ -71,7 +72,9 @@ fn serve(address: net.Address, staff_tokens: config.Tokens, hold_term: Duration)
     },
     connection => talk.handle_connection(edit connection, staff_tokens, hold_term),
     talk.send_goodbye,
-    background: () => lapses.watch(hold_term),
+    background: () => {
+      _ = tasks.all(() => lapses.watch(hold_term), seats.cut_off_old_tokens)
+    },
   )
   if not has_listened { tasks.quit(1) }
 }

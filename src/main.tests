@@ -329,6 +329,22 @@ test "twenty connections that read nothing don't keep a student out after a new 
   })
 }
 
+test "a connection that reads nothing is cut off soon after a new token, and no other is" {
+  with_server(() => {
+    for name in ["ann", "hal"] {
+      _ = enroll(name)
+      subscribe_long_listing(name)
+      stall(name)
+    }
+
+    expect send("phone", "STUDENT hal {token_in(send("staff", "REISSUE hal"))}") == "OK"
+    wait(4s)
+    reply = write_bytes("hal", "", 1s)
+    expect reply.is_closed() and not reply.bytes().contains("OK\n")
+    expect receive("ann").ends_with("\nOK") and send("phone", "PING") == "OK"
+  })
+}
+
 type Conduct = listens | sends_half_a_line | ignores_a_reply | hangs_up
 type Pause = Int where 0 <= it <= 3_000
 

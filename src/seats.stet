@@ -1,15 +1,20 @@
 // Limits the connections that each party holds, so that only staff could fill the server.
+import tasks
 import ./rejection { Rejection }
 import ./roster { Pass }
+import ./state { database }
 
 // That leaves room for broken connections, which take a few minutes to be noticed.
 const max_per_student = 20
+
+// How long a connection has to notice that its token was replaced, and say goodbye.
+const goodbye_time = 2s
 
 // Clients who haven't signed in can't be told apart, so they're one party. A student's goes by
 // the token too, so that connections with an old one take no seats from the new one.
 pub type Party = strangers | staff | student(Pass)
 
-pub shared port Seats = SeatChart { reserve, release }
+pub shared port Seats = SeatChart { reserve, release, holders }
 
 default Seats = SeatChart {}
 
@@ -17,24 +22,42 @@ default Seats = SeatChart {}
 pub unique type Seat { number: Int, party: Party } cleanup Seats.release(number)
 
 // Moves a connection to one of this party's seats, unless it's in one. `places` is how many
-// connections the server has room for.
-pub fn assign(edit seat: Seat?, party: Party, places: Int) {
+// connections the server has room for, and waking `cut_off` ends the connection.
+pub fn assign(edit seat: Seat?, party: Party, places: Int, cut_off: tasks.Notify) {
   if seat is some(held) and held.party == party { return }
-  seat = Seats.reserve(party, places) else {
+  seat = Seats.reserve(Holder { party, cut_off }, places) else {
     fail if party is :strangers { Rejection.sign_in_first } else { Rejection.too_many_sign_ins }
   }
 }
 
-pub type SeatChart { holders: Map<Int, Party> = Map(), last_number: Int = 0 }
+// Ends the connections whose tokens were replaced, but that are stuck on a client who doesn't read.
+// Otherwise they'd keep places that the student may need. It runs until it's canceled.
+pub fn cut_off_old_tokens() {
+  loop {
+    stale = Seats.holders().filter(holder => {
+      holder.party is :student(pass) and not database.state().roster.accepts(pass)
+    })
 
-pub fn SeatChart.reserve(edit self, party: Party, places: Int) -> Seat? {
-  if not party.has_room(@holders.count((_, holder) => holder == party), places) { return none }
+    if tasks.sleep(goodbye_time) is not :woke { return }
+    for holder in stale { holder.cut_off.wake_all() }
+  }
+}
+
+pub type Holder { party: Party, cut_off: tasks.Notify }
+
+pub type SeatChart { taken: Map<Int, Holder> = Map(), last_number: Int = 0 }
+
+pub fn SeatChart.reserve(edit self, holder: Holder, places: Int) -> Seat? {
+  party = holder.party
+  if not party.has_room(@taken.count((_, other) => other.party == party), places) { return none }
   @last_number += 1
-  @holders[@last_number] = party
+  @taken[@last_number] = holder
   Seat { number: @last_number, party }
 }
 
-pub fn SeatChart.release(edit self, number: Int) { @holders.swap_remove(number) }
+pub fn SeatChart.release(edit self, number: Int) { @taken.swap_remove(number) }
+
+pub fn SeatChart.holders(self) -> List<Holder> { @taken.values() }
 
 fn Party.has_room(self, held: Int, places: Int) -> Bool {
   match self {

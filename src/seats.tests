@@ -1,5 +1,7 @@
 import ./name { Name }
 
+const cut_off = tasks.Notify.new()
+
 fn student(name: Name, token: Str = "token") -> Party { :student(Pass(name, token)) }
 
 // Takes seats on a server with 100 places, until the party is refused or has them all.
@@ -7,7 +9,7 @@ fn take_all(party: Party) -> List<Seat?> {
   var taken = List<Seat?>()
   while taken.size < 100 {
     var seat: Seat? = none
-    assign(edit seat, party, 100) catch _ { return taken }
+    assign(edit seat, party, 100, cut_off) catch _ { return taken }
     taken.push(take seat)
   }
 
@@ -22,10 +24,10 @@ test "each party has its own share, whatever the others hold" {
 
 test "a seat is kept until its holder signs in or leaves" {
   var crowd = take_all(:strangers)
-  assign(edit crowd[0], :strangers, 100)
+  assign(edit crowd[0], :strangers, 100, cut_off)
   expect take_all(:strangers).is_empty()
 
-  assign(edit crowd[0], student("ann"), 100)
+  assign(edit crowd[0], student("ann"), 100, cut_off)
   _ = crowd.pop()
   expect take_all(:strangers).size == 2 and take_all(student("ann")).size == 19
 }

@@ -1,6 +1,7 @@
 // Handles one connection: it reads each line, and sends the reply.
 import error
 import net
+import tasks
 import server/auth_throttle
 import server/config
 import server/listener
@@ -27,12 +28,22 @@ pub fn handle_connection(
   staff_tokens: config.Tokens,
   hold_term: Duration,
 ) {
+  cut_off = tasks.Notify.new()
+  tasks.cancel_on_wake(cut_off, () => converse(edit connection, cut_off, staff_tokens, hold_term))
+}
+
+fn converse(
+  edit connection: listener.Connection,
+  cut_off: tasks.Notify,
+  staff_tokens: config.Tokens,
+  hold_term: Duration,
+) {
   // Nobody acts as staff until this connection has given a staff token.
   claim before commands.run_for_staff(_, _) { auth_throttle.verify_token_text returned :valid(_) }
 
   // After its first line, a client is served only in one of its party's seats.
   claim before read_request(_, client) {
-    read_request never returned _ or last seats.assign(_, client.party(), _) returned _
+    read_request never returned _ or last seats.assign(_, client.party(), _, _) returned _
   }
 
   places = options.effective_max_connections()
@@ -55,7 +66,7 @@ pub fn handle_connection(
       }
     }
 
-    seats.assign(edit seat, session.party(), places) catch reason {
+    seats.assign(edit seat, session.party(), places, cut_off) catch reason {
       return connection.send(replies.rejected(reason))
     }
 

@@ -109,7 +109,7 @@ def check_a_replaced_token_leaves_room():
     time.sleep(3)
 
     sign_in = f"STUDENT hal {staff.ask('REISSUE hal').removeprefix('OK ')}"
-    time.sleep(4)
+    time.sleep(6)  # It takes up to 4 seconds.
     assert len(connect_until("BYE full", itertools.repeat(sign_in))) == 20
     assert all(student.ask("PING") == "OK" for student in students)
 
