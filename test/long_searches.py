@@ -1,10 +1,13 @@
 #!/usr/bin/env python3
 """Runs the built server, and checks what students hear while large projects are searched."""
 import time
+from concurrent.futures import ThreadPoolExecutor, wait
 
 from full_size import Client, enroll, run, subscribe
 
 QUILT = {f"p{n}": (91 + n % 10, 91 + n // 10, "free") for n in range(100)}
+TOP = {"top": (300, 200, "grain")}
+QUILTER_COUNT = 30
 
 # A quilt almost fits a spotted remnant, so every order is tried. On a speckled one, that takes
 # ten times as long. It does fit a wide one.
@@ -35,6 +38,20 @@ def close(*clients):
     for client in clients:
         client.input.close()
         client.socket.close()
+
+
+def enroll_and_leave(staff, name, pieces, project_count):
+    """Returns the line that signs the student in."""
+    student = enroll(staff, name)
+    for number in range(project_count):
+        subscribe(student, f"project-{number}", pieces)
+    close(student)
+    return student.sign_in
+
+
+def headings(lines):
+    """Returns the project and the number of each offer."""
+    return [tuple(line.split()[1:3]) for line in lines if line.startswith("OFFER ")]
 
 
 def a_sale_acknowledged_during_another_connections_search(staff):
@@ -82,8 +99,45 @@ def a_sale_to_a_holder_who_searches_on_ten_connections(staff):
     close(*devices)
 
 
+def a_turn_in_line_beside_a_class_of_quilters(staff):
+    fay = enroll_and_leave(staff, "fay", TOP, 3)
+    gus = enroll_and_leave(staff, "gus", TOP, 1)
+    quilters = [enroll_and_leave(staff, f"quilter-{n}", QUILT, 3) for n in range(QUILTER_COUNT)]
+    stock = publish(staff, "spotted", SPOTTED, 2000)
+    wanted = stock[2]
+    gus = Client(gus)
+    assert len(headings(gus.news())) == 2000
+
+    quilters = [Client(sign_in) for sign_in in quilters]
+    time.sleep(0.5)
+    fay = Client(fay)
+    with ThreadPoolExecutor() as pool:
+        asked = pool.submit(fay.ask, f"HOLD {wanted}")
+        wait([asked], timeout=10)
+        assert gus.ask(f"HOLD {wanted}")[1] == "2"
+    lines, place = asked.result()
+    assert len(set(headings(lines))) == len(headings(lines)) == 6000 and place == "1"
+    close(fay)
+
+    # A student who is already connected gets an offer as promptly.
+    sell(staff, stock[:1])
+    [wide] = publish(staff, "wide", WIDE, 1)
+    published_at = time.monotonic()
+    read_through(gus, f"OFFER project-0 {wide} ")
+    assert (delay := time.monotonic() - published_at) < 10, delay
+    close(gus)
+
+    sell(staff, [number for number in stock[1:] if number != wanted])
+    for quilter in quilters:
+        assert headings(quilter.news()) == [(f"project-{n}", wide) for n in range(3)]
+    close(*quilters)
+    staff.ask(f"SELL {wanted} fay")
+    sell(staff, [wide])
+
+
 if __name__ == "__main__":
     run([
         a_sale_acknowledged_during_another_connections_search,
         a_sale_to_a_holder_who_searches_on_ten_connections,
+        a_turn_in_line_beside_a_class_of_quilters,
     ])
