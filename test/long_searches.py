@@ -135,9 +135,41 @@ def a_turn_in_line_beside_a_class_of_quilters(staff):
     sell(staff, [wide])
 
 
+def a_share_for_each_kind_of_project(staff):
+    """Beside the slowest searches, a sign-in takes no longer than if each student had the machine
+    in turn, give or take a few seconds for the remnants that were already being tried."""
+    kinds = {
+        "one-piece": TOP,
+        "ten-pieces": {f"p{n}": (150 + 9 * n, 200 - 7 * n, "free") for n in range(10)},
+        "fits-easily": {f"p{n}": (9, 9, "free") for n in range(100)},
+        "far-too-large": {f"p{n}": (900, 900, "free") for n in range(100)},
+    }
+    sign_ins = [enroll_and_leave(staff, name, pieces, 2) for name, pieces in kinds.items()]
+    quilters = [enroll_and_leave(staff, f"rival-{n}", QUILT, 20) for n in range(QUILTER_COUNT)]
+    stock = publish(staff, "speckled", SPECKLED, 400)
+
+    def search(sign_in):
+        started = time.monotonic()
+        student = Client(sign_in)
+        news = student.news()
+        close(student)
+        return news, time.monotonic() - started
+
+    alone = [search(sign_in) for sign_in in sign_ins]
+    quilters = [Client(sign_in) for sign_in in quilters]
+    for name, sign_in, (news_alone, seconds_alone) in zip(kinds, sign_ins, alone):
+        news, seconds = search(sign_in)
+        assert news == news_alone
+        assert seconds < seconds_alone * (QUILTER_COUNT + 1) + 5, (name, seconds_alone, seconds)
+
+    close(*quilters)
+    sell(staff, stock)
+
+
 if __name__ == "__main__":
     run([
         a_sale_acknowledged_during_another_connections_search,
         a_sale_to_a_holder_who_searches_on_ten_connections,
         a_turn_in_line_beside_a_class_of_quilters,
+        a_share_for_each_kind_of_project,
     ])
