@@ -18,12 +18,14 @@ None.
 12. If staff send `SELLPART` again because its reply was lost, nothing is cut twice.
 13. A connection that has told me of a remnant tells me of its sale, whatever I've acknowledged on another, and says no more of it afterwards.
 14. Once my token is replaced, connections made with the old one can't stop me signing in.
+15. However large other students' projects are, my search gets its share of the machine.
 
 ## Other rules
 - A piece stays at least 1 mm from a flaw, since sharing an edge or a corner counts as touching. Two pieces may share an edge, which is one cut.
 - No piece is turned on a one-way print, even one that needn't follow the grain.
 - A student who is away is offered a remnant when they next sign in, if it's still for sale. They hear nothing of one that came and went meanwhile.
 - The broker may miss a tight fit, and makes no fuller search. The rates of fits found in README.md are the floor.
+- Students who are searching get equal time on the cores, however many projects or connections each has. A remnant that's being tried isn't interrupted, so on a busy machine every 16 of mine may also wait for one of someone else's.
 - No message voids an offer. So after a project is dropped or replaced, a connection may still show a layout of the old pieces.
 - A sale that isn't acknowledged is never forgotten.
 - Staff enroll each student, and staff record each sale. An offer reserves nothing, and only a hold does.

@@ -1,11 +1,11 @@
 // Sends a student their news between requests.
-import cores
 import error
 import tasks
 import server/listener { Connection, EndReason }
 import server/rules
 import server/saved_state { Database }
 import server/slots
+import ./core_share
 import ./feed { Feed, Search }
 import ./hold_feed { HoldNews }
 import ./offer { Offer }
@@ -234,7 +234,11 @@ fn run_in_turn(search: Search, pass: Pass) -> List<Offer>? {
     "search for {pass.name}",
     () => if listener.is_stopping() { none } else { 1 },
     forever,
-    () => cores.compute(() => search.run()),
+    () => core_share.filter_map(
+      pass.name,
+      search.remnants,
+      ((id, remnant)) => search.offer_on(id, remnant),
+    ),
   )
 }
 

@@ -9,7 +9,7 @@ import ./roster { Pass }
 import ./state { State }
 import ./stock { Remnant, RemnantId, Stock }
 
-// This bounds the memory that a connection holds, and how long other news waits for a search.
+// This bounds the memory that a connection holds, and how long its offers wait for a search.
 const remnants_per_search = 16
 
 pub type Feed {
@@ -61,11 +61,15 @@ pub fn Feed.has_urgent_news(self, state: State) -> Bool {
 // ## Offers
 
 // A project, and the next remnants to try it on.
-pub type Search { project_name: Name, project: Project, remnants: List<(RemnantId, Remnant)> }
-  where not remnants.is_empty()
+pub type Search {
+  project_name: Name,
+  project: Project,
+  pub readonly remnants: List<(RemnantId, Remnant)>,
+} where not remnants.is_empty()
 
 fn Search.last_id(self) -> RemnantId { @remnants[@remnants.size - 1].0 }
 
+// delivery.stet does this in steps, and is proved to find the same offers.
 pub fn Search.run(self) -> List<Offer> {
   // Each offer is of this project on one of these remnants, under that remnant's number.
   claim every offer in result {
@@ -81,7 +85,11 @@ pub fn Search.run(self) -> List<Offer> {
     }
   }
 
-  @remnants.filter_map(((id, remnant)) => Offer.find(@project_name, @project.pieces, id, remnant))
+  @remnants.filter_map(((id, remnant)) => @offer_on(id, remnant))
+}
+
+pub fn Search.offer_on(self, id: RemnantId, remnant: Remnant) -> Offer? {
+  Offer.find(@project_name, @project.pieces, id, remnant)
 }
 
 spec fn Search.has(self, id: RemnantId) -> Bool {

@@ -3,6 +3,7 @@
 // A broker that offers each fabric remnant to the sewing students whose projects fit on it.
 // README.md describes the protocol.
 import cli
+import cores
 import net
 import system
 import tasks
@@ -11,6 +12,7 @@ import server/listener
 import server/saved_state
 import server/slots
 import ./commands
+import ./core_share { CoreShare, Rota }
 import ./delivery
 import ./feed { Feed, Search }
 import ./holds { Holds }
@@ -49,8 +51,10 @@ claim never uses Session.respond except [talk.handle_connection]
 // A sale can end a hold, so the news of holds is never sent without a look for sales.
 claim never uses Feed.take_hold_news except [delivery.send_urgent_news, delivery.send_sales]
 
-// Packing is the only long work, and it always waits for its turn.
-claim before Search.run inside slots.run_when_free { true }
+// Packing is the only long work. It always waits for its turn among the student's connections, and
+// is done on the student's share of the cores.
+claim before Search.offer_on inside slots.run_when_free { true }
+claim before Search.offer_on inside core_share.filter_map { true }
 
 type HoldSeconds = Int where 1 <= it <= 2_592_000
 
@@ -85,7 +89,7 @@ fn main() {
   staff_tokens = config.tokens_from_env("STAFF_TOKENS")
   folder: Path = options.data?.path() else "data"
   hold_term = Duration.from_seconds(options.hold_seconds)
-  with saved_state.Store = database.open_in(folder) {
+  with saved_state.Store = database.open_in(folder), CoreShare = Rota(cores.count()) {
     database.upkeep().run(() => serve(options.listen, staff_tokens, hold_term))
   }
 }
