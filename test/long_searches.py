@@ -135,7 +135,7 @@ def a_turn_in_line_beside_a_class_of_quilters(staff):
     sell(staff, [wide])
 
 
-def a_share_for_each_kind_of_project(staff):
+def check_shares(staff, prefix, cloths):
     """Beside the slowest searches, a sign-in takes no longer than if each student had the machine
     in turn, give or take a few seconds for the remnants that were already being tried."""
     kinds = {
@@ -144,9 +144,9 @@ def a_share_for_each_kind_of_project(staff):
         "fits-easily": {f"p{n}": (9, 9, "free") for n in range(100)},
         "far-too-large": {f"p{n}": (900, 900, "free") for n in range(100)},
     }
-    sign_ins = [enroll_and_leave(staff, name, pieces, 2) for name, pieces in kinds.items()]
-    quilters = [enroll_and_leave(staff, f"rival-{n}", QUILT, 20) for n in range(QUILTER_COUNT)]
-    stock = publish(staff, "speckled", SPECKLED, 400)
+    sign_ins = [enroll_and_leave(staff, f"{prefix}-{name}", pieces, 2) for name, pieces in kinds.items()]
+    quilters = [enroll_and_leave(staff, f"{prefix}-{n}", QUILT, 20) for n in range(QUILTER_COUNT)]
+    stock = [staff.ask(f"PUBLISH r{n} {cloth}")[1] for n, cloth in enumerate(cloths)]
 
     def search(sign_in):
         started = time.monotonic()
@@ -166,10 +166,19 @@ def a_share_for_each_kind_of_project(staff):
     sell(staff, stock)
 
 
+def a_share_for_each_kind_of_project(staff):
+    check_shares(staff, "even", [SPECKLED] * 400)
+
+
+def a_share_when_slow_remnants_follow_quick_ones(staff):
+    check_shares(staff, "uneven", (["90x90 plain"] * 96 + [SPECKLED] * 16) * 8)
+
+
 if __name__ == "__main__":
     run([
         a_sale_acknowledged_during_another_connections_search,
         a_sale_to_a_holder_who_searches_on_ten_connections,
         a_turn_in_line_beside_a_class_of_quilters,
         a_share_for_each_kind_of_project,
+        a_share_when_slow_remnants_follow_quick_ones,
     ])
