@@ -8,6 +8,7 @@ import ./projects { Project, ProjectId }
 import ./roster { Pass }
 import ./state { State }
 import ./stock { Remnant, RemnantId, Stock }
+import ./turn_rules { is_in_line }
 
 // This bounds the memory that a connection holds, and how long its offers wait for a search.
 const remnants_per_search = 16
@@ -235,6 +236,14 @@ pub fn Feed.take_hold_news(edit self, state: State, now: Moment) -> List<HoldNew
 }
 
 pub fn Feed.mark_places_shown(edit self, state: State) {
+  claim if succeeds {
+    every id: Int {
+      @shown.has(id) == ((old @shown).has(id) or is_in_line(state.holds, id, @pass.name))
+    }
+  }
+
+  claim identical(self, Feed { ..old self, shown: @shown })
+
   places = state.holds.places_of(state.roster.admit(@pass))
   @shown.extend(places.map(place => place.remnant_id))
 }

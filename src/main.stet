@@ -46,7 +46,7 @@ claim never uses commands.sell except [commands.run_for_staff]
 claim never uses commands.sell_part except [commands.run_for_staff]
 claim never uses commands.run_for_staff except [Session.respond]
 claim never uses commands.run_for_student except [Session.respond]
-claim never uses Session.respond except [talk.handle_connection]
+claim never uses Session.respond except [talk.converse]
 
 // A sale can end a hold, so the news of holds is never sent without a look for sales.
 claim never uses Feed.take_hold_news except [delivery.send_urgent_news, delivery.send_sales]
