@@ -1,15 +1,20 @@
 // These tests run the real main on a simulated network, disk and clock.
 import fake_net
 import tasks
-import time
 import server/scenarios {
   checkpoint, close, count_writes_containing, kill, move_clock, power_loss, run_command,
   send_sigterm, set_disk_fault, start, wait, write_bytes,
 }
+import ./scenes/class {
+  bag_offer, bag_owners, enroll_class, expect_news, hold, line_up, offer_to, offer_wool, wool_offer,
+}
+import ./scenes/mats { enroll_with_mat, mat_offer, publish, subscribe_mat }
+import ./scenes/steps {
+  enroll, is_term_after, moment_of, receive, refusal, send, server_time, sign_in_staff, staff_token,
+  stall, subscribe_long_listing, time_in, token_in,
+}
 
 with scenarios
-
-const staff_token = "a-token-for-the-staff-in-tests"
 
 // Starts the server, and signs in on the connection "staff".
 fn with_server(scene: fn()) {
@@ -21,27 +26,6 @@ fn with_server(scene: fn()) {
       scene()
     },
   )
-}
-
-fn sign_in_staff(connection: Str) { expect send(connection, "STAFF {staff_token}") == "OK" }
-
-// Sends a request on the named connection, which stays open, and returns the lines that arrive.
-fn send(connection: Str, request: Str) -> Text {
-  write_bytes(connection, "{request}\n", 10s).bytes().utf8_lossy().trim_end()
-}
-
-fn receive(connection: Str) -> Text {
-  write_bytes(connection, "", 10s).bytes().utf8_lossy().trim_end()
-}
-
-// Returns the token in a reply to ENROLL or REISSUE.
-fn token_in(reply: Str) -> Text { reply.strip_prefix("OK ") else panic("there's no token") }
-
-// Enrolls a student, signs in on a connection with their name, and returns the line that does so.
-fn enroll(name: Str) -> Text {
-  sign_in = "STUDENT {name} {token_in(send("staff", "ENROLL {name}"))}"
-  expect send(name, sign_in) == "OK"
-  sign_in
 }
 
 test "a published remnant survives a power failure, and isn't published twice" {
@@ -205,16 +189,6 @@ test "a student may have 20 projects" {
 
 // ## Offers
 
-const subscribe_mat = "SUBSCRIBE mat top:9x9:grain"
-
-fn publish(id: Int) {
-  expect send("staff", "PUBLISH linen-{id} 9x9 plain") == "OK {id}"
-}
-
-fn mat_offer(id: Int) -> Text {
-  "OFFER mat {id} linen-{id} 9x9 plain\nCUT top 9x9@0,0 straight\nEND"
-}
-
 test "a remnant is announced only to the students whose pieces fit on it" {
   with_server(() => {
     for name in ["ann", "bo", "cy"] { _ = enroll(name) }
@@ -293,17 +267,6 @@ test "a new token ends the connections that used the old one" {
     expect reply.is_closed()
   })
 }
-
-// Gives a student 20 projects that fit nothing, and whose listing is more than the network holds.
-fn subscribe_long_listing(student: Str) {
-  pieces = " {"p".repeat(40)}:999x999:free".repeat(100)
-  for number in 1..=20 {
-    expect send(student, "SUBSCRIBE tent-{number}{pieces}") == "OK"
-  }
-}
-
-// Leaves a connection waiting to send a long listing, so that it looks for no news until it's read.
-fn stall(connection: Str) { _ = write_bytes(connection, "PROJECTS\n", 0s) }
 
 // Checks that this line signs in on just 20 new connections, each at the first try.
 fn expect_twenty_sign_ins(prefix: Str, sign_in: Str) {
@@ -391,13 +354,6 @@ test "a student may listen for hours, and doesn't delay a shutdown" {
 }
 
 // ## Sales
-
-// Enrolls a student with one project, and returns the line that signs them in.
-fn enroll_with_mat(name: Str) -> Text {
-  sign_in = enroll(name)
-  expect send(name, subscribe_mat) == "OK"
-  sign_in
-}
 
 test "everyone who was offered a remnant hears once that it's sold, and nobody else does" {
   with_server(() => {
@@ -506,68 +462,6 @@ test "lines are read as usual while an offer waits for a retry" {
 }
 
 // ## Holds
-
-const subscribe_bag = "SUBSCRIBE bag body:400x400:grain"
-
-fn bag_offer(id: Int) -> Text {
-  "OFFER bag {id} linen-{id} 900x600 plain\nCUT body 400x400@0,0 straight\nEND"
-}
-
-// Publishes a remnant, and reads each of these students' offers of it.
-fn offer_to(students: [Str], id: Int) {
-  expect send("staff", "PUBLISH linen-{id} 900x600 plain") == "OK {id}"
-  for student in students { expect receive(student) == bag_offer(id) }
-}
-
-// Offers remnant 1 to Ann, Bo and Cy, but not to Di. Returns the line that signs each of them in.
-fn enroll_class() -> Map<Text, Text> {
-  var sign_ins = Map<Text, Text>()
-  for name in ["ann", "bo", "cy", "di"] {
-    sign_ins[name] = enroll(name)
-    project = if name == "di" { "SUBSCRIBE coat back:1000x1000:grain" } else { subscribe_bag }
-    expect send(name, project) == "OK"
-  }
-
-  offer_to(["ann", "bo", "cy"], 1)
-  sign_ins
-}
-
-// Holds a remnant that has no line, and returns the hold's TIME.
-fn hold(student: Str, id: Int) -> Text {
-  heard = send(student, "HOLD {id}")
-  expect heard == "OK 1\nHELD {id} {time_in(heard)}"
-  time_in(heard)
-}
-
-// Puts Ann, Bo and Cy in line for remnant 1, and returns the TIME of Ann's hold.
-fn line_up() -> Text {
-  until = hold("ann", 1)
-  expect send("bo", "HOLD 1") == "OK 2" and send("cy", "HOLD 1") == "OK 3"
-  until
-}
-
-// Returns the code of an ERR that came with no other line.
-fn refusal(connection: Str, request: Str) -> Text {
-  reply = send(connection, request)
-  expect reply.starts_with("ERR ") and not reply.has('\n')
-  reply.words().list()[1]
-}
-
-fn server_time() -> Moment { Moment.from_ms(checkpoint().at) }
-
-// Returns the first TIME in these lines.
-fn time_in(lines: Str) -> Text {
-  word = lines.words().first_where(word => word.ends_with("Z")) else panic("there's no TIME")
-  expect word.size == "2027-01-10T14:00:00Z".size
-  word
-}
-
-fn moment_of(word: Str) -> Moment { time.parse(word) else panic("that isn't a TIME") }
-
-// Whether this TIME is that of a hold which began between `since` and now.
-fn is_term_after(word: Str, term: Duration, since: Moment) -> Bool {
-  since + term <= moment_of(word) < server_time() + term + 1s
-}
 
 test "students join a line in order, and each sees only their own place" {
   with_server(() => {
@@ -884,29 +778,6 @@ test "the server doesn't start with a term that's out of range" {
 }
 
 // ## Selling a part
-
-const bag_owners: List<Str> = ["ann", "bo", "cy"]
-
-fn wool_offer(id: Int, cloth: Str) -> Text {
-  "OFFER bag {id} wool {cloth}\nCUT body 400x400@0,0 straight\nEND"
-}
-
-// Checks that Ann, Bo and Cy each hear just this, and that Di hears nothing.
-fn expect_news(news: Str) {
-  for name in bag_owners { expect receive(name) == news }
-  expect receive("di") == ""
-}
-
-// Sells remnant 1, and offers this cloth as remnant 2. Returns the line that signs each student in.
-fn offer_wool(cloth: Str) -> Map<Text, Text> {
-  sign_ins = enroll_class()
-  expect send("staff", "SELL 1\nPUBLISH wool {cloth}") == "OK\nOK 2"
-  for name in bag_owners {
-    expect send(name, "ACK 1").starts_with("SOLD 1\nOFFER bag 2 wool {cloth}\n")
-  }
-
-  sign_ins
-}
 
 test "a part is sold like the whole, and the rest is offered with the flaws that are on it" {
   with_server(() => {

@@ -1,0 +1,68 @@
+// The steps that scenes share. A connection goes by a name, and is opened when it's first used.
+import time
+import server/scenarios { checkpoint, write_bytes }
+
+pub const staff_token = "a-token-for-the-staff-in-tests"
+
+// ## Requests
+
+// Sends a request on the named connection, which stays open, and returns the lines that arrive.
+pub fn send(connection: Str, request: Str) -> Text {
+  write_bytes(connection, "{request}\n", 10s).bytes().utf8_lossy().trim_end()
+}
+
+pub fn receive(connection: Str) -> Text {
+  write_bytes(connection, "", 10s).bytes().utf8_lossy().trim_end()
+}
+
+// Returns the code of an ERR that came with no other line.
+pub fn refusal(connection: Str, request: Str) -> Text {
+  reply = send(connection, request)
+  expect reply.starts_with("ERR ") and not reply.has('\n')
+  reply.words().list()[1]
+}
+
+// ## Signing in
+
+pub fn sign_in_staff(connection: Str) { expect send(connection, "STAFF {staff_token}") == "OK" }
+
+// Returns the token in a reply to ENROLL or REISSUE.
+pub fn token_in(reply: Str) -> Text { reply.strip_prefix("OK ") else panic("there's no token") }
+
+// Enrolls a student, signs in on a connection with their name, and returns the line that does so.
+pub fn enroll(name: Str) -> Text {
+  sign_in = "STUDENT {name} {token_in(send("staff", "ENROLL {name}"))}"
+  expect send(name, sign_in) == "OK"
+  sign_in
+}
+
+// ## Clients who fall behind
+
+// Gives a student 20 projects that fit nothing, and whose listing is more than the network holds.
+pub fn subscribe_long_listing(student: Str) {
+  pieces = " {"p".repeat(40)}:999x999:free".repeat(100)
+  for number in 1..=20 {
+    expect send(student, "SUBSCRIBE tent-{number}{pieces}") == "OK"
+  }
+}
+
+// Leaves a connection waiting to send a long listing, so that it looks for no news until it's read.
+pub fn stall(connection: Str) { _ = write_bytes(connection, "PROJECTS\n", 0s) }
+
+// ## Times
+
+pub fn server_time() -> Moment { Moment.from_ms(checkpoint().at) }
+
+// Returns the first TIME in these lines.
+pub fn time_in(lines: Str) -> Text {
+  word = lines.words().first_where(word => word.ends_with("Z")) else panic("there's no TIME")
+  expect word.size == "2027-01-10T14:00:00Z".size
+  word
+}
+
+pub fn moment_of(word: Str) -> Moment { time.parse(word) else panic("that isn't a TIME") }
+
+// Whether this TIME is that of a hold which began between `since` and now.
+pub fn is_term_after(word: Str, term: Duration, since: Moment) -> Bool {
+  since + term <= moment_of(word) < server_time() + term + 1s
+}
