@@ -8,10 +8,11 @@ import server/scenarios {
 import ./scenes/class {
   bag_offer, bag_owners, enroll_class, expect_news, hold, line_up, offer_to, offer_wool, wool_offer,
 }
-import ./scenes/mats { enroll_with_mat, mat_offer, publish, subscribe_mat }
+import ./scenes/mats { enroll_and_offer, enroll_with_mat, mat_offer, publish, subscribe_mat }
 import ./scenes/steps {
-  enroll, is_term_after, moment_of, receive, refusal, send, server_time, sign_in_staff, staff_token,
-  stall, subscribe_long_listing, time_in, token_in,
+  Crash, enroll, hang_up, reissue, restart, restart_after, is_term_after, moment_of, receive,
+  refusal, send, server_time, sign_in_staff, staff_token, stall, subscribe_long_listing, time_in,
+  token_in,
 }
 
 with scenarios
@@ -31,11 +32,9 @@ fn with_server(scene: fn()) {
 test "a published remnant survives a power failure, and isn't published twice" {
   with_server(() => {
     expect send("staff", "PUBLISH linen 900x1200 plain") == "OK 1"
-    power_loss()
-    start([])
-    sign_in_staff("later")
-    expect send("later", "PUBLISH linen 900x1200 plain") == "ERR exists that name is in use"
-    expect send("later", "PUBLISH owls 900x1200 one-way") == "OK 2"
+    restart_after(:power_loss)
+    expect send("till", "PUBLISH linen 900x1200 plain") == "ERR exists that name is in use"
+    expect send("till", "PUBLISH owls 900x1200 one-way") == "OK 2"
   })
 }
 
@@ -55,10 +54,9 @@ test "after a failed sync the client is told that it's unsure, and a repeat publ
       == "ERR unsure that may or may not have been saved"
     if each(false, true) { power_loss() }
     set_disk_fault(:ok)
-    start([])
-    sign_in_staff("later")
-    _ = send("later", "PUBLISH linen 9x9 plain")
-    expect send("later", "STOCK") == "REMNANT 1 linen 9x9 plain\nOK"
+    restart()
+    _ = send("till", "PUBLISH linen 9x9 plain")
+    expect send("till", "STOCK") == "REMNANT 1 linen 9x9 plain\nOK"
   })
 }
 
@@ -107,15 +105,15 @@ fn send_from(address: Str, lines: Str) -> Text {
 test "an address that keeps guessing is throttled for a while, which doesn't lock staff out" {
   with_server(() => {
     guess = "STAFF guess\nPING"
-    refusal = "ERR bad_token that token isn't valid"
-    for _ in 0..30 { expect send_from("8.0.0.1", guess) == refusal }
+    rejection = "ERR bad_token that token isn't valid"
+    for _ in 0..30 { expect send_from("8.0.0.1", guess) == rejection }
     expect send_from("8.0.0.1", guess)
       == "ERR throttled there have been too many wrong tokens, so try again later"
 
     expect send_from("8.0.0.1", "STAFF {staff_token}\nPING") == "OK\nOK"
-    expect send_from("9.0.0.1", guess) == refusal
+    expect send_from("9.0.0.1", guess) == rejection
     wait(2s)
-    expect send_from("8.0.0.1", guess) == refusal
+    expect send_from("8.0.0.1", guess) == rejection
   })
 }
 
@@ -134,8 +132,8 @@ test "when three tills sell a remnant at once, only one succeeds" {
     expect send("staff", "PUBLISH linen 9x9 plain") == "OK 1"
     for till in 0..3 { sign_in_staff("till-{till}") }
     replies = simulate(only: [], () => tasks.map_index(3, till => send("till-{till}", "SELL 1")))
-    refusal = "ERR sold that remnant has been sold"
-    expect replies.sorted() == [refusal, refusal, "OK"]
+    rejection = "ERR sold that remnant has been sold"
+    expect replies.sorted() == [rejection, rejection, "OK"]
   })
 }
 
@@ -219,10 +217,8 @@ test "a new project is tried on all that's for sale, before the next request is 
 
 test "a student who comes back is offered what's still for sale" {
   with_server(() => {
-    sign_in = enroll("ann")
-    expect send("ann", subscribe_mat) == "OK"
-    close("ann")
-    wait(1s)
+    sign_in = enroll_with_mat("ann")
+    hang_up("ann")
     for id in 1..=2 { publish(id) }
     expect send("staff", "SELL 1") == "OK"
     expect send("ann", sign_in) == "OK\n{mat_offer(2)}"
@@ -252,8 +248,7 @@ test "a student may be signed in on 20 connections, and on another once one clos
 
     publish(1)
     for device in 2..=20 { expect receive("device-{device}") == mat_offer(1) }
-    close("ann")
-    wait(1s)
+    hang_up("ann")
     expect send("tablet", sign_in) == "OK\n{mat_offer(1)}"
   })
 }
@@ -261,7 +256,7 @@ test "a student may be signed in on 20 connections, and on another once one clos
 test "a new token ends the connections that used the old one" {
   with_server(() => {
     _ = enroll("ann")
-    _ = send("staff", "REISSUE ann")
+    _ = reissue("ann")
     reply = write_bytes("ann", "", 1s)
     expect reply.bytes() == "BYE bad_token\n"
     expect reply.is_closed()
@@ -279,15 +274,14 @@ test "twenty connections that read nothing don't keep a student out after a new 
   with_server(() => {
     old_sign_in = enroll("hal")
     subscribe_long_listing("hal")
-    close("hal")
-    wait(1s)
+    hang_up("hal")
     for device in 0..20 {
       expect send("thief-{device}", old_sign_in) == "OK"
       _ = write_bytes("thief-{device}", "PROJECTS\n".repeat(200), 0s)
     }
 
     wait(3s)
-    expect_twenty_sign_ins("hal", "STUDENT hal {token_in(send("staff", "REISSUE hal"))}")
+    expect_twenty_sign_ins("hal", reissue("hal"))
     expect refusal("thief", old_sign_in) == "bad_token"
   })
 }
@@ -300,7 +294,7 @@ test "a connection that reads nothing is cut off soon after a new token, and no 
       stall(name)
     }
 
-    expect send("phone", "STUDENT hal {token_in(send("staff", "REISSUE hal"))}") == "OK"
+    expect send("phone", reissue("hal")) == "OK"
     wait(4s)
     reply = write_bytes("hal", "", 1s)
     expect reply.is_closed() and not reply.bytes().contains("OK\n")
@@ -327,7 +321,7 @@ test "a new token has all 20 connections, whatever those with older tokens do" (
         if conduct is :hangs_up { close(thief) }
       }
 
-      sign_in = "STUDENT hal {token_in(send("staff", "REISSUE hal"))}"
+      sign_in = reissue("hal")
       wait(Duration.from_ms(pause_ms))
     }
 
@@ -337,8 +331,7 @@ test "a new token has all 20 connections, whatever those with older tokens do" (
 
 test "a student may listen for hours, and doesn't delay a shutdown" {
   with_server(() => {
-    _ = enroll("ann")
-    expect send("ann", subscribe_mat) == "OK"
+    _ = enroll_with_mat("ann")
     expect send("stranger", "PING") == "OK"
     wait(5h, jumps: 10)
     expect receive("stranger") == "BYE idle"
@@ -372,13 +365,9 @@ test "everyone who was offered a remnant hears once that it's sold, and nobody e
 
 test "a sale is announced at each sign-in, even after a power failure, until it's acknowledged" {
   with_server(() => {
-    sign_in = enroll_with_mat("ann")
-    publish(1)
-    expect receive("ann") == mat_offer(1)
+    sign_in = enroll_and_offer("ann")
     expect send("ann", "ACK 1") == "ERR not_sold no remnant with that number has been sold"
-    power_loss()
-    start([])
-    sign_in_staff("till")
+    restart_after(:power_loss)
     expect send("till", "SELL 1") == "OK"
 
     expect send("monday", sign_in) == "OK\nSOLD 1"
@@ -389,11 +378,8 @@ test "a sale is announced at each sign-in, even after a power failure, until it'
 
 test "on a full disk a new offer waits, but sales are announced and requests answered" {
   with_server(() => {
-    sign_in = enroll_with_mat("ann")
-    publish(1)
-    expect receive("ann") == mat_offer(1)
-    close("ann")
-    wait(1s)
+    sign_in = enroll_and_offer("ann")
+    hang_up("ann")
     expect send("staff", "SELL 1") == "OK"
     publish(2)
 
@@ -407,11 +393,8 @@ test "on a full disk a new offer waits, but sales are announced and requests ans
 
 // Leaves Ann with an offer of remnant 1 on record, and one of remnant 2 that waits for a retry.
 fn delay_an_offer() {
-  sign_in = enroll_with_mat("ann")
-  publish(1)
-  expect receive("ann") == mat_offer(1)
-  close("ann")
-  wait(1s)
+  sign_in = enroll_and_offer("ann")
+  hang_up("ann")
   publish(2)
   set_disk_fault(:full)
   expect send("ann", sign_in) == "OK"
@@ -437,7 +420,7 @@ test "each kind of news arrives on time, even during a wait for a retry or half 
           == "SOLD 1\n{delayed.trim_prefix("{mat_offer(1)}\n")}"
       }
       :new_token => {
-        _ = token_in(send("staff", "REISSUE ann"))
+        _ = reissue("ann")
         expect write_bytes("ann", "", 1s).bytes() == "BYE bad_token\n"
       }
       :offer => {
@@ -491,11 +474,9 @@ test "someone who was only waiting may join again, and a line survives a crash" 
     expect send("bo", "RELEASE 1") == "OK"
     expect send("bo", "HOLD 1") == "OK 3"
     expect send("cy", "UNSUBSCRIBE bag") == "OK"
-    _ = token_in(send("staff", "REISSUE bo"))
+    _ = reissue("bo")
 
-    if each(false, true) { power_loss() } else { kill() }
-    start([])
-    sign_in_staff("till")
+    restart_after(each(Crash.all))
     expect send("till", "HOLDS") == "PLACE 1 ann 1 {until}\nPLACE 1 cy 2\nPLACE 1 bo 3\nOK"
     expect send("phone", sign_ins["ann"]) == "OK\n{bag_offer(1)}\nHELD 1 {until}"
   })
@@ -504,7 +485,7 @@ test "someone who was only waiting may join again, and a line survives a crash" 
 test "a student may be in five lines, and has one turn at each remnant" {
   with_server(() => {
     _ = enroll_class()
-    for id in 2..=7 { offer_to(["ann", "bo", "cy"], id) }
+    for id in 2..=7 { offer_to(bag_owners, id) }
     for id in 2..=6 { _ = hold("ann", id) }
     expect refusal("ann", "HOLD 7") == "too_many_holds"
     expect send("ann", "HOLD 2") == "OK 1"
@@ -535,11 +516,10 @@ test "only staff end another's hold, and a held remnant is sold only to its hold
 
     expect send("staff", "STOCK") == "REMNANT 1 linen-1 900x600 plain\nOK"
     expect time_in(send("staff", "HOLDS")) == until
-    for name in ["ann", "bo", "cy", "di"] { expect receive(name) == "" }
+    expect_news("")
 
     expect send("staff", "SELL 1 ann") == "OK"
-    for name in ["ann", "bo", "cy"] { expect receive(name) == "SOLD 1" }
-    expect receive("di") == ""
+    expect_news("SOLD 1")
     expect send("staff", "HOLDS") == "OK"
   })
 }
@@ -655,7 +635,7 @@ test "a request that comes before the timer finds that the hold has lapsed" {
   with_server(() => {
     _ = enroll_class()
     _ = line_up()
-    for id in 2..=6 { offer_to(["ann", "bo", "cy"], id) }
+    for id in 2..=6 { offer_to(bag_owners, id) }
     for id in 2..=5 { _ = hold("ann", id) }
     (client, request, reply) = each(
       ("ann", "HOLD 1", "ERR had_turn "),
@@ -757,8 +737,7 @@ test "news of a hold doesn't wait for an offer that can't be saved" {
   with_server(() => {
     sign_ins = enroll_class()
     until = hold("ann", 1)
-    close("ann")
-    wait(1s)
+    hang_up("ann")
     offer_to(["bo", "cy"], 2)
     set_disk_fault(:full)
     expect send("ann", sign_ins["ann"]) == "OK\nHELD 1 {until}"
@@ -868,9 +847,7 @@ test "a part sale survives a crash, and a student who was away hears of it and o
     _ = hold("cy", 2)
     close("ann")
     expect write_bytes("staff", "SELLPART 2 150 cy\n", 100ms).bytes() == "OK 3\n"
-    if each(false, true) { power_loss() } else { kill() }
-    start([])
-    sign_in_staff("till")
+    restart_after(each(Crash.all))
     expect send("till", "STOCK\nHOLDS") == "REMNANT 3 wool 900x400 one-way\nOK\nOK"
     expect refusal("till", "SELLPART 2 150 cy") == "sold"
     expect refusal("till", "PUBLISH wool 10x10 plain") == "exists"
@@ -1004,11 +981,10 @@ test "a request that races with a new token is carried out only if it gets OK" {
 test "students who ask at once get different places, and just one of them holds" {
   with_server(() => {
     _ = enroll_class()
-    names = ["ann", "bo", "cy"]
-    heard = simulate(only: [], () => tasks.map(names, name => send(name, "HOLD 1")))
+    heard = simulate(only: [], () => tasks.map(bag_owners, name => send(name, "HOLD 1")))
     listing = send("staff", "HOLDS")
     expect heard.sorted() == ["OK 1\nHELD 1 {time_in(listing)}", "OK 2", "OK 3"]
-    for at, name in names { expect listing.contains("PLACE 1 {name} {heard[at][3..4]}") }
+    for at, name in bag_owners { expect listing.contains("PLACE 1 {name} {heard[at][3..4]}") }
   })
 }
 
@@ -1051,9 +1027,7 @@ test "whatever fails as a hold is passed on, what anyone was told stays true" {
     (reply, ann, bo) =
       simulate(() => (send("staff", "RELEASE 1 ann"), receive("ann"), receive("bo")))
 
-    power_loss()
-    start([])
-    sign_in_staff("till")
+    restart_after(:power_loss)
     listing = send("till", "HOLDS")
     if listing == "PLACE 1 ann 1 {until}\nPLACE 1 bo 2\nPLACE 1 cy 3\nOK" {
       expect reply != "OK" and not ann.contains("RELEASED") and not bo.contains("HELD")
@@ -1077,9 +1051,7 @@ test "whatever fails as an offer is made, a student who got it hears of the sale
     publish(1)
     heard = simulate(() => send("ann", subscribe_mat) + receive("ann"))
 
-    power_loss()
-    start([])
-    sign_in_staff("till")
+    restart_after(:power_loss)
     expect send("till", "SELL 1") == "OK"
     news = news_at_sign_in("phone", sign_in)
     expect news == "SOLD 1" or (news == "" and not heard.contains("OFFER"))
@@ -1088,9 +1060,7 @@ test "whatever fails as an offer is made, a student who got it hears of the sale
 
 test "whatever fails during a sale, the student hears of it exactly if it happened" {
   with_server(() => {
-    sign_in = enroll_with_mat("ann")
-    publish(1)
-    expect receive("ann") == mat_offer(1)
+    sign_in = enroll_and_offer("ann")
     reply = simulate(() => send("staff", "SELL 1"))
     if reply == "" { wait(30s) }  // A sale whose connection broke may still be on its way to disk.
 
@@ -1141,9 +1111,7 @@ test "whatever fails during a part sale, all of it is saved or none, and a repea
     until = hold("ann", 2)
     (reply, heard) = simulate(() => (send("staff", "SELLPART 2 400 ann"), receive("bo")))
 
-    power_loss()
-    start([])
-    sign_in_staff("till")
+    restart_after(:power_loss)
     listing = send("till", "STOCK\nHOLDS")
     with_rest = "REMNANT 3 wool 900x600 plain\nOK\nOK"
     if listing == with_rest {
@@ -1194,7 +1162,7 @@ test "a connection that's behind gets no more offers once their project or its t
     if each(false, true) {
       expect send("ann", "UNSUBSCRIBE quilt\nSUBSCRIBE quilt top:99x99:free") == "OK\nOK"
     } else {
-      _ = token_in(send("staff", "REISSUE ann"))
+      _ = reissue("ann")
     }
 
     // The network holds 64 KB, so the eleventh offer was on its way.

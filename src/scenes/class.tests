@@ -4,7 +4,7 @@ import ./steps { enroll, receive, send, time_in }
 
 pub const bag_owners: List<Str> = ["ann", "bo", "cy"]
 
-pub const subscribe_bag = "SUBSCRIBE bag body:400x400:grain"
+const subscribe_bag = "SUBSCRIBE bag body:400x400:grain"
 
 pub fn bag_offer(id: Int) -> Text {
   "OFFER bag {id} linen-{id} 900x600 plain\nCUT body 400x400@0,0 straight\nEND"
@@ -25,7 +25,7 @@ pub fn enroll_class() -> Map<Text, Text> {
     expect send(name, project) == "OK"
   }
 
-  offer_to(["ann", "bo", "cy"], 1)
+  offer_to(bag_owners, 1)
   sign_ins
 }
 

@@ -1,6 +1,6 @@
 // The steps that scenes share. A connection goes by a name, and is opened when it's first used.
 import time
-import server/scenarios { checkpoint, write_bytes }
+import server/scenarios { checkpoint, close, kill, power_loss, start, wait, write_bytes }
 
 pub const staff_token = "a-token-for-the-staff-in-tests"
 
@@ -34,6 +34,34 @@ pub fn enroll(name: Str) -> Text {
   sign_in = "STUDENT {name} {token_in(send("staff", "ENROLL {name}"))}"
   expect send(name, sign_in) == "OK"
   sign_in
+}
+
+// Replaces a student's token, and returns the line that signs them in with the new one.
+pub fn reissue(name: Str) -> Text { "STUDENT {name} {token_in(send("staff", "REISSUE {name}"))}" }
+
+// Closes a connection, and gives the server time to notice.
+pub fn hang_up(connection: Str) {
+  close(connection)
+  wait(1s)
+}
+
+// ## Restarts
+
+pub type Crash = kill | power_loss
+
+// Starts the server again, and signs staff in on the connection "till".
+pub fn restart() {
+  start([])
+  sign_in_staff("till")
+}
+
+pub fn restart_after(crash: Crash) {
+  match crash {
+    :kill => kill()
+    :power_loss => power_loss()
+  }
+
+  restart()
 }
 
 // ## Clients who fall behind
