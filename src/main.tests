@@ -1,24 +1,23 @@
 // These tests run the real main on a simulated network, disk and clock.
-import fake_net
 import tasks
 import server/scenarios {
-  checkpoint, close, count_writes_containing, kill, move_clock, power_loss, run_command,
-  send_sigterm, set_disk_fault, start, wait, write_bytes,
+  checkpoint, close, kill, move_clock, power_loss, run_command, send_sigterm, set_disk_fault, start,
+  wait, write_bytes,
 }
 import ./scenes/class {
   bag_offer, bag_owners, enroll_class, expect_news, hold, line_up, offer_to, offer_wool, wool_offer,
 }
 import ./scenes/mats { enroll_and_offer, enroll_with_mat, mat_offer, publish, subscribe_mat }
 import ./scenes/steps {
-  Crash, enroll, hang_up, reissue, restart, restart_after, is_term_after, moment_of, receive,
-  refusal, send, server_time, sign_in_staff, staff_token, stall, subscribe_long_listing, time_in,
-  token_in,
+  Crash, enroll, hang_up, is_term_after, moment_of, receive, refusal, reissue, restart,
+  restart_after, send, server_time, sign_in_staff, staff_token, stall, subscribe_long_listing,
+  time_in,
 }
 
 with scenarios
 
 // Starts the server, and signs in on the connection "staff".
-fn with_server(scene: fn()) {
+pub fn with_server(scene: fn()) {
   scenarios.run(
     main,
     settings: ["STAFF_TOKENS=meg:{staff_token}", "--listen", "127.0.0.1:8090"],
@@ -60,63 +59,6 @@ test "after a failed sync the client is told that it's unsure, and a repeat publ
   })
 }
 
-test "a line that isn't a command closes the connection, and the lines after it aren't run" {
-  with_server(() => {
-    reply = write_bytes("staff", "HELO\nPUBLISH linen 9x9 plain\n", 1s)
-    expect reply.bytes() == "ERR unknown there's no such command\n"
-    expect reply.is_closed()
-  })
-}
-
-test "a blank line is ignored, and a line may end in CR LF" {
-  with_server(() => { expect send("staff", "\r\n  \nPING\r") == "OK" })
-}
-
-test "a line that's too long closes the connection" {
-  with_server(() => { expect send("staff", "x".repeat(9_000)) == "BYE too_long" })
-}
-
-test "only staff publish, sell, give out tokens and see the stock" {
-  with_server(() => {
-    _ = enroll("ann")
-    for request in ["PUBLISH linen 9x9 plain", "SELL 1", "STOCK", "ENROLL bo", "REISSUE ann"] {
-      for client in ["stranger", "ann"] {
-        expect send(client, request) == "ERR staff_only sign in with STAFF to do that"
-      }
-    }
-
-    reply = write_bytes("stranger", "STAFF guess\nPING\n", 1s)
-    expect reply.bytes() == "ERR bad_token that token isn't valid\n"
-    expect reply.is_closed()
-  })
-}
-
-// Sends lines on a new connection from an Internet address, and returns all that comes back. A
-// scene's named connections are local, and so are never throttled.
-fn send_from(address: Str, lines: Str) -> Text {
-  fake_net.at(address)
-  socket = net.connect("127.0.0.1", scenarios.port) catch _ { panic("can't connect") }
-  expect Net.write(socket, "{lines}\n") is :sent
-  var heard = List<u8>()
-  while tasks.limit_waits(100ms, () => Net.read(socket, edit heard, 1_000)) is :ok(_) {}
-  heard.utf8_lossy().trim_end()
-}
-
-test "an address that keeps guessing is throttled for a while, which doesn't lock staff out" {
-  with_server(() => {
-    guess = "STAFF guess\nPING"
-    rejection = "ERR bad_token that token isn't valid"
-    for _ in 0..30 { expect send_from("8.0.0.1", guess) == rejection }
-    expect send_from("8.0.0.1", guess)
-      == "ERR throttled there have been too many wrong tokens, so try again later"
-
-    expect send_from("8.0.0.1", "STAFF {staff_token}\nPING") == "OK\nOK"
-    expect send_from("9.0.0.1", guess) == rejection
-    wait(2s)
-    expect send_from("8.0.0.1", guess) == rejection
-  })
-}
-
 test "a sold remnant leaves the stock, and its name can be used again" {
   with_server(() => {
     expect send("staff", "PUBLISH linen 900x1200 plain") == "OK 1"
@@ -134,43 +76,6 @@ test "when three tills sell a remnant at once, only one succeeds" {
     replies = simulate(only: [], () => tasks.map_index(3, till => send("till-{till}", "SELL 1")))
     rejection = "ERR sold that remnant has been sold"
     expect replies.sorted() == [rejection, rejection, "OK"]
-  })
-}
-
-test "a student signs in only with their own latest token" {
-  with_server(() => {
-    first_sign_in = enroll("ann")
-    _ = enroll("bo")
-    expect send("ann", first_sign_in) == "ERR signed_in you've already signed in"
-    expect send("staff", "ENROLL ann") == "ERR exists that name is in use"
-    expect send("staff", "REISSUE cy") == "ERR no_student no student has that name"
-
-    token = token_in(send("staff", "REISSUE ann"))
-    expect send("phone", "STUDENT ann {token}") == "OK"
-    for at, attempt in [
-      first_sign_in,
-      "STUDENT bo {token}",
-      "STUDENT cy {token}",
-      "STAFF {token}",
-    ] {
-      expect send("attempt-{at}", attempt) == "ERR bad_token that token isn't valid"
-    }
-  })
-}
-
-test "a student's projects are their own" {
-  with_server(() => {
-    for name in ["ann", "anna"] { _ = enroll(name) }
-    expect send("anna", "SUBSCRIBE tote body:40x45:grain strap:8x60:free") == "OK"
-    expect send("anna", "SUBSCRIBE tote body:1x1:free") == "ERR exists that name is in use"
-
-    expect send("stranger", "PROJECTS") == "ERR students_only sign in with STUDENT to do that"
-    expect send("ann", "PROJECTS") == "OK"
-    expect send("ann", "UNSUBSCRIBE tote") == "ERR no_project you have no project with that name"
-
-    expect send("anna", "PROJECTS") == "PROJECT tote body:40x45:grain strap:8x60:free\nOK"
-    expect send("anna", "UNSUBSCRIBE tote") == "OK"
-    expect send("anna", "PROJECTS") == "OK"
   })
 }
 
@@ -236,96 +141,6 @@ test "each of a student's connections follows the changes to their projects" {
     expect send("ann", "UNSUBSCRIBE mat") == "OK"
     publish(2)
     expect receive("ann") == "" and receive("phone") == ""
-  })
-}
-
-test "a student may be signed in on 20 connections, and on another once one closes" {
-  with_server(() => {
-    sign_in = enroll_with_mat("ann")
-    for device in 2..=20 { expect send("device-{device}", sign_in) == "OK" }
-    expect send("phone", "{sign_in}\nPROJECTS")
-      == "ERR too_many_sign_ins you have all the connections that you may, so close one first"
-
-    publish(1)
-    for device in 2..=20 { expect receive("device-{device}") == mat_offer(1) }
-    hang_up("ann")
-    expect send("tablet", sign_in) == "OK\n{mat_offer(1)}"
-  })
-}
-
-test "a new token ends the connections that used the old one" {
-  with_server(() => {
-    _ = enroll("ann")
-    _ = reissue("ann")
-    reply = write_bytes("ann", "", 1s)
-    expect reply.bytes() == "BYE bad_token\n"
-    expect reply.is_closed()
-  })
-}
-
-// Checks that this line signs in on just 20 new connections, each at the first try.
-fn expect_twenty_sign_ins(prefix: Str, sign_in: Str) {
-  replies = tasks.map_index(20, device => send("{prefix}-{device}", sign_in))
-  expect replies == List<Text>.filled(20, "OK")
-  expect refusal("{prefix}-extra", sign_in) == "too_many_sign_ins"
-}
-
-test "twenty connections that read nothing don't keep a student out after a new token" {
-  with_server(() => {
-    old_sign_in = enroll("hal")
-    subscribe_long_listing("hal")
-    hang_up("hal")
-    for device in 0..20 {
-      expect send("thief-{device}", old_sign_in) == "OK"
-      _ = write_bytes("thief-{device}", "PROJECTS\n".repeat(200), 0s)
-    }
-
-    wait(3s)
-    expect_twenty_sign_ins("hal", reissue("hal"))
-    expect refusal("thief", old_sign_in) == "bad_token"
-  })
-}
-
-test "a connection that reads nothing is cut off soon after a new token, and no other is" {
-  with_server(() => {
-    for name in ["ann", "hal"] {
-      _ = enroll(name)
-      subscribe_long_listing(name)
-      stall(name)
-    }
-
-    expect send("phone", reissue("hal")) == "OK"
-    wait(4s)
-    reply = write_bytes("hal", "", 1s)
-    expect reply.is_closed() and not reply.bytes().contains("OK\n")
-    expect receive("ann").ends_with("\nOK") and send("phone", "PING") == "OK"
-  })
-}
-
-type Conduct = listens | sends_half_a_line | ignores_a_reply | hangs_up
-type Pause = Int where 0 <= it <= 3_000
-
-test "a new token has all 20 connections, whatever those with older tokens do" (
-  generations: [List<Conduct>; 2],
-  pause_ms: Pause,
-) {
-  with_server(() => {
-    var sign_in = enroll("hal")
-    subscribe_long_listing("hal")
-    for age, conducts in generations {
-      for device, conduct in conducts.first_items(19) {
-        thief = "thief-{age}-{device}"
-        expect send(thief, sign_in) == "OK"
-        if conduct is :sends_half_a_line { _ = write_bytes(thief, "PI", 0s) }
-        if conduct is :ignores_a_reply | :hangs_up { stall(thief) }
-        if conduct is :hangs_up { close(thief) }
-      }
-
-      sign_in = reissue("hal")
-      wait(Duration.from_ms(pause_ms))
-    }
-
-    expect_twenty_sign_ins("hal", sign_in)
   })
 }
 
@@ -827,20 +642,6 @@ test "a part sale's refusals come in order and change nothing, and a repeat cuts
   })
 }
 
-test "a bad length is refused with advice on lengths, and a bad size with advice on sizes" {
-  with_server(() => {
-    for length in ["900x100", "0", "50cm"] {
-      expect send("staff", "SELLPART 99 {length}")
-        == "ERR bad_size a length is one whole number of millimeters, from 1 to 100000"
-    }
-
-    for cloth in ["900 plain", "900x0 plain", "900x50cm plain", "9x9 plain 0x1@0,0"] {
-      expect send("staff", "PUBLISH x {cloth}")
-        == "ERR bad_size a size is WIDTHxLENGTH, in whole millimeters from 1 to 100000"
-    }
-  })
-}
-
 test "a part sale survives a crash, and a student who was away hears of it and of the rest" {
   with_server(() => {
     sign_ins = offer_wool("900x550 one-way")
@@ -885,50 +686,6 @@ test "a part can be sold from a full stock, by a holder who is in five lines" {
   })
 }
 
-// ## Privacy
-
-test "others hear exactly the same, whatever projects a student has" {
-  with_server(() => {
-    for name in ["ann", "anna"] { _ = enroll(name) }
-    for name in each([], ["mat"], ["tote"], List.filled_by(20, at => "mat-{at}")) {
-      expect send("anna", "SUBSCRIBE {name} gift:1x1:free") == "OK"
-    }
-
-    expect send("ann", "UNSUBSCRIBE tote") == "ERR no_project you have no project with that name"
-    expect send("ann", "{subscribe_mat}\nPROJECTS") == "OK\nPROJECT mat top:9x9:grain\nOK"
-    publish(1)
-    expect send("staff", "PUBLISH scrap 1x1 plain") == "OK 2"
-    expect receive("ann") == mat_offer(1)
-    expect send("ann", "ACK 2") == "ERR not_sold no remnant with that number has been sold"
-    expect send("staff", "SELL 2\nSTOCK") == "OK\nREMNANT 1 linen-1 9x9 plain\nOK"
-    expect send("ann", "ACK 2") == "OK"
-
-    for request in ["PROJECTS", "UNSUBSCRIBE tote", subscribe_mat, "ACK 2"] {
-      for client in ["staff", "stranger"] {
-        expect send(client, request) == "ERR students_only sign in with STUDENT to do that"
-      }
-    }
-
-    expect send("stranger", "STUDENT anna guess\nPROJECTS")
-      == "ERR bad_token that token isn't valid"
-  })
-}
-
-test "no token is saved or logged" {
-  with_server(() => {
-    since = checkpoint()
-    sign_in_staff("till")
-    first = token_in(send("till", "ENROLL ann"))
-    second = token_in(send("till", "REISSUE ann"))
-    expect send("ann", "STUDENT ann {first}").starts_with("ERR bad_token ")
-    expect send("ann", "STUDENT ann {second}") == "OK"
-    expect count_writes_containing("ann") > 0
-    for token in [first, second, staff_token] {
-      expect count_writes_containing(token) == 0 and not since.was_logged(token)
-    }
-  })
-}
-
 // ## Races and failures
 
 test "students who subscribe as a remnant is sold hear of the offer and then the sale, or of neither" {
@@ -957,24 +714,6 @@ test "a project and a remnant that arrive together make exactly one offer" {
     (heard, _) =
       simulate(only: [], () => tasks.all(() => send("ann", subscribe_mat), () => publish(1)))
     expect "{heard}\n{send("ann", "PING")}" == "OK\n{mat_offer(1)}\nOK"
-  })
-}
-
-test "a request that races with a new token is carried out only if it gets OK" {
-  with_server(() => {
-    _ = enroll_with_mat("ann")
-    (heard, reissued) = simulate(
-      only: [],
-      () => tasks.all(() => send("ann", "UNSUBSCRIBE mat"), () => send("staff", "REISSUE ann")),
-    )
-
-    listed = send("phone", "STUDENT ann {token_in(reissued)}\nPROJECTS")
-    if heard == "OK\nBYE bad_token" {
-      expect listed == "OK\nOK"
-    } else {
-      expect heard == "BYE bad_token" or heard == "ERR bad_token that token isn't valid"
-      expect listed == "OK\nPROJECT mat top:9x9:grain\nOK"
-    }
   })
 }
 
