@@ -1,17 +1,16 @@
 // These tests run the real main on a simulated network, disk and clock.
 import tasks
 import server/scenarios {
-  checkpoint, close, kill, move_clock, power_loss, run_command, send_sigterm, set_disk_fault, start,
-  wait, write_bytes,
+  checkpoint, close, kill, move_clock, run_command, send_sigterm, set_disk_fault, start, wait,
+  write_bytes,
 }
 import ./scenes/class {
   bag_offer, bag_owners, enroll_class, expect_news, hold, line_up, offer_to, offer_wool, wool_offer,
 }
-import ./scenes/mats { enroll_and_offer, enroll_with_mat, mat_offer, publish, subscribe_mat }
+import ./scenes/mats { enroll_with_mat, mat_offer, publish, subscribe_mat }
 import ./scenes/steps {
-  Crash, enroll, hang_up, is_term_after, moment_of, receive, refusal, reissue, restart,
-  restart_after, send, server_time, sign_in_staff, staff_token, stall, subscribe_long_listing,
-  time_in,
+  Crash, enroll, hang_up, is_term_after, moment_of, news_at_sign_in, receive, refusal, reissue,
+  restart_after, send, server_time, sign_in_staff, staff_token, time_in,
 }
 
 with scenarios
@@ -28,121 +27,7 @@ pub fn with_server(scene: fn()) {
   )
 }
 
-test "a published remnant survives a power failure, and isn't published twice" {
-  with_server(() => {
-    expect send("staff", "PUBLISH linen 900x1200 plain") == "OK 1"
-    restart_after(:power_loss)
-    expect send("till", "PUBLISH linen 900x1200 plain") == "ERR exists that name is in use"
-    expect send("till", "PUBLISH owls 900x1200 one-way") == "OK 2"
-  })
-}
-
-test "a write to a full disk is refused, and works once there's room" {
-  with_server(() => {
-    set_disk_fault(:full)
-    expect send("staff", "PUBLISH linen 9x9 plain").starts_with("ERR unavailable ")
-    set_disk_fault(:ok)
-    expect send("staff", "PUBLISH linen 9x9 plain") == "OK 1"
-  })
-}
-
-test "after a failed sync the client is told that it's unsure, and a repeat publishes once" {
-  with_server(() => {
-    set_disk_fault(:error)
-    expect send("staff", "PUBLISH linen 9x9 plain")
-      == "ERR unsure that may or may not have been saved"
-    if each(false, true) { power_loss() }
-    set_disk_fault(:ok)
-    restart()
-    _ = send("till", "PUBLISH linen 9x9 plain")
-    expect send("till", "STOCK") == "REMNANT 1 linen 9x9 plain\nOK"
-  })
-}
-
-test "a sold remnant leaves the stock, and its name can be used again" {
-  with_server(() => {
-    expect send("staff", "PUBLISH linen 900x1200 plain") == "OK 1"
-    expect send("staff", "SELL 2") == "ERR no_remnant no remnant has that number"
-    expect send("staff", "SELL 1") == "OK"
-    expect send("staff", "PUBLISH linen 500x600 one-way 2x3@4,5") == "OK 2"
-    expect send("staff", "STOCK") == "REMNANT 2 linen 500x600 one-way 2x3@4,5\nOK"
-  })
-}
-
-test "when three tills sell a remnant at once, only one succeeds" {
-  with_server(() => {
-    expect send("staff", "PUBLISH linen 9x9 plain") == "OK 1"
-    for till in 0..3 { sign_in_staff("till-{till}") }
-    replies = simulate(only: [], () => tasks.map_index(3, till => send("till-{till}", "SELL 1")))
-    rejection = "ERR sold that remnant has been sold"
-    expect replies.sorted() == [rejection, rejection, "OK"]
-  })
-}
-
-test "a student may have 20 projects" {
-  with_server(() => {
-    _ = enroll("ann")
-    for number in 1..=20 {
-      expect send("ann", "SUBSCRIBE mat-{number} top:9x9:free") == "OK"
-    }
-
-    expect send("ann", "SUBSCRIBE mat-21 top:9x9:free").starts_with("ERR too_many_projects ")
-  })
-}
-
 // ## Offers
-
-test "a remnant is announced only to the students whose pieces fit on it" {
-  with_server(() => {
-    for name in ["ann", "bo", "cy"] { _ = enroll(name) }
-    expect send("ann", "SUBSCRIBE belt band:100x800:free") == "OK"
-    expect send("bo", "SUBSCRIBE tie blade:100x800:grain") == "OK"
-    expect send("cy", "SUBSCRIBE runner top:900x200:grain") == "OK"
-
-    expect send("staff", "PUBLISH linen 900x200 plain 10x10@400,20") == "OK 1"
-    expect receive("ann")
-      == "OFFER belt 1 linen 900x200 plain 10x10@400,20\nCUT band 800x100@0,31 turned\nEND"
-    expect receive("bo") == "" and receive("cy") == ""
-
-    expect send("staff", "PUBLISH owls 900x200 one-way") == "OK 2"
-    expect receive("cy") == "OFFER runner 2 owls 900x200 one-way\nCUT top 900x200@0,0 straight\nEND"
-    expect receive("ann") == "" and receive("bo") == ""
-  })
-}
-
-test "a new project is tried on all that's for sale, before the next request is answered" {
-  with_server(() => {
-    for id in 1..=40 { publish(id) }
-    expect send("staff", "SELL 1") == "OK"
-    _ = enroll("ann")
-    offers = List.filled_by(39, at => mat_offer(at + 2)).join("\n")
-    expect send("ann", "{subscribe_mat}\nPING") == "OK\n{offers}\nOK"
-  })
-}
-
-test "a student who comes back is offered what's still for sale" {
-  with_server(() => {
-    sign_in = enroll_with_mat("ann")
-    hang_up("ann")
-    for id in 1..=2 { publish(id) }
-    expect send("staff", "SELL 1") == "OK"
-    expect send("ann", sign_in) == "OK\n{mat_offer(2)}"
-  })
-}
-
-test "each of a student's connections follows the changes to their projects" {
-  with_server(() => {
-    expect send("phone", enroll("ann")) == "OK"
-    publish(1)
-    expect send("ann", "SUBSCRIBE mat top:10x10:grain") == "OK"
-    expect send("ann", "UNSUBSCRIBE mat\n{subscribe_mat}") == "OK\nOK\n{mat_offer(1)}"
-    expect receive("phone") == mat_offer(1)
-
-    expect send("ann", "UNSUBSCRIBE mat") == "OK"
-    publish(2)
-    expect receive("ann") == "" and receive("phone") == ""
-  })
-}
 
 test "a student may listen for hours, and doesn't delay a shutdown" {
   with_server(() => {
@@ -158,104 +43,6 @@ test "a student may listen for hours, and doesn't delay a shutdown" {
     expect since.exit_codes() == [0]
     expect checkpoint().at - since.at < 1_000
     expect receive("ann") == "BYE stopping"
-  })
-}
-
-// ## Sales
-
-test "everyone who was offered a remnant hears once that it's sold, and nobody else does" {
-  with_server(() => {
-    for name in ["ann", "bo"] { _ = enroll_with_mat(name) }
-    _ = enroll("cy")
-    expect send("cy", "SUBSCRIBE rug top:99x99:free") == "OK"
-    publish(1)
-    expect receive("ann") == mat_offer(1) and receive("bo") == mat_offer(1)
-    expect send("ann", "SUBSCRIBE patch top:1x1:free").starts_with("OK\nOFFER patch 1 ")
-    expect send("bo", "UNSUBSCRIBE mat") == "OK"
-
-    expect send("staff", "SELL 1") == "OK"
-    expect receive("ann") == "SOLD 1" and receive("bo") == "SOLD 1" and receive("cy") == ""
-  })
-}
-
-test "a sale is announced at each sign-in, even after a power failure, until it's acknowledged" {
-  with_server(() => {
-    sign_in = enroll_and_offer("ann")
-    expect send("ann", "ACK 1") == "ERR not_sold no remnant with that number has been sold"
-    restart_after(:power_loss)
-    expect send("till", "SELL 1") == "OK"
-
-    expect send("monday", sign_in) == "OK\nSOLD 1"
-    expect send("tuesday", "{sign_in}\nACK 1\nACK 1") == "OK\nSOLD 1\nOK\nOK"
-    expect send("wednesday", sign_in) == "OK"
-  })
-}
-
-test "on a full disk a new offer waits, but sales are announced and requests answered" {
-  with_server(() => {
-    sign_in = enroll_and_offer("ann")
-    hang_up("ann")
-    expect send("staff", "SELL 1") == "OK"
-    publish(2)
-
-    set_disk_fault(:full)
-    expect send("ann", sign_in) == "OK\nSOLD 1"
-    expect send("ann", "PING") == "OK"
-    set_disk_fault(:ok)
-    expect receive("ann") == mat_offer(2)
-  })
-}
-
-// Leaves Ann with an offer of remnant 1 on record, and one of remnant 2 that waits for a retry.
-fn delay_an_offer() {
-  sign_in = enroll_and_offer("ann")
-  hang_up("ann")
-  publish(2)
-  set_disk_fault(:full)
-  expect send("ann", sign_in) == "OK"
-  set_disk_fault(:ok)
-}
-
-type News = sale | new_token | offer
-
-test "each kind of news arrives on time, even during a wait for a retry or half a line" {
-  with_server(() => {
-    delay_an_offer()
-    var delayed = "{mat_offer(1)}\n{mat_offer(2)}\n"
-    if each(false, true) {
-      expect write_bytes("ann", "", 6s).bytes() == delayed
-      delayed = ""
-    }
-
-    expect write_bytes("ann", each("", "PI"), 100ms).bytes() == ""
-    match each(News.all) {
-      :sale => {
-        expect send("staff", "SELL 1") == "OK"
-        expect write_bytes("ann", "", 1s).bytes()
-          == "SOLD 1\n{delayed.trim_prefix("{mat_offer(1)}\n")}"
-      }
-      :new_token => {
-        _ = reissue("ann")
-        expect write_bytes("ann", "", 1s).bytes() == "BYE bad_token\n"
-      }
-      :offer => {
-        publish(3)
-        limit = if delayed == "" { 1s } else { 6s }
-        expect write_bytes("ann", "", limit).bytes() == "{delayed}{mat_offer(3)}\n"
-      }
-    }
-  })
-}
-
-test "lines are read as usual while an offer waits for a retry" {
-  with_server(() => {
-    delay_an_offer()
-    set_disk_fault(:full)
-    expect write_bytes("ann", "PING\nPING\nPI", 1s).bytes() == "OK\nOK\n"
-    wait(6s)
-    expect send("ann", "NG\nPING") == "OK\nOK"
-    (size, goodbye) = each((2, "BYE idle\n"), (9_000, "BYE too_long\n"))
-    expect write_bytes("ann", "x".repeat(size), 40s).bytes() == goodbye
   })
 }
 
@@ -513,41 +300,6 @@ test "a connection that's behind hears that its hold was released before it hear
   })
 }
 
-// Every way in which a connection can tell of a remnant.
-type Mention = offer | held | released | place | reply_to_hold
-
-test "a connection that has told of a remnant tells of its sale, whatever another acknowledges" {
-  with_server(() => {
-    sign_ins = enroll_class()
-    mention = each(Mention.all)
-    buyer = if mention is :held { "ann" } else { "bo" }
-    if mention is :held | :released { _ = hold("ann", 1) }
-    if mention is :released { expect send("ann", "RELEASE 1") == "OK\nRELEASED 1" }
-    if buyer == "bo" { _ = hold("bo", 1) }
-    if mention is :place { expect send("ann", "HOLD 1") == "OK 2" }
-    if mention is not :offer { expect send("ann", "UNSUBSCRIBE bag") == "OK" }
-
-    (request, told) = match mention {
-      :offer => ("", bag_offer(1))
-      :held => ("", "HELD 1 {time_in(send("ann", "HOLDS"))}")
-      :released => ("", "RELEASED 1")
-      :place => ("HOLDS", "PLACE 1 ann 2\nOK")
-      :reply_to_hold => ("HOLD 1", "OK 2")
-    }
-
-    expect send("phone", "{sign_ins["ann"]}\n{request}") == "OK\n{told}"
-    if mention is :offer { expect send("ann", "UNSUBSCRIBE bag") == "OK" }
-    subscribe_long_listing("ann")
-    if each(true, false) { stall("phone") }
-
-    expect send("staff", "{each("SELL 1", "SELLPART 1 100")} {buyer}").starts_with("OK")
-    expect send("ann", "ACK 1") == "SOLD 1\nOK"
-    heard = "{receive("phone")}\n{send("phone", "PING\nHOLDS\nACK 1")}"
-    expect heard.count("SOLD") == 1 and heard.ends_with("SOLD 1\nOK\nOK\nOK")
-    expect send("tablet", sign_ins["ann"]) == "OK"
-  })
-}
-
 test "news of a hold doesn't wait for an offer that can't be saved" {
   with_server(() => {
     sign_ins = enroll_class()
@@ -688,35 +440,6 @@ test "a part can be sold from a full stock, by a holder who is in five lines" {
 
 // ## Races and failures
 
-test "students who subscribe as a remnant is sold hear of the offer and then the sale, or of neither" {
-  with_server(() => {
-    for name in ["ann", "bo"] { _ = enroll(name) }
-    publish(1)
-    (ann, bo, till) = simulate(
-      only: [],
-      () => tasks.all(
-        () => send("ann", subscribe_mat),
-        () => send("bo", subscribe_mat),
-        () => send("staff", "SELL 1"),
-      ),
-    )
-
-    expect till == "OK"
-    for heard in ["{ann}\n{send("ann", "PING")}", "{bo}\n{send("bo", "PING")}"] {
-      expect heard == "OK\nOK" or heard == "OK\n{mat_offer(1)}\nSOLD 1\nOK"
-    }
-  })
-}
-
-test "a project and a remnant that arrive together make exactly one offer" {
-  with_server(() => {
-    _ = enroll("ann")
-    (heard, _) =
-      simulate(only: [], () => tasks.all(() => send("ann", subscribe_mat), () => publish(1)))
-    expect "{heard}\n{send("ann", "PING")}" == "OK\n{mat_offer(1)}\nOK"
-  })
-}
-
 test "students who ask at once get different places, and just one of them holds" {
   with_server(() => {
     _ = enroll_class()
@@ -777,39 +500,6 @@ test "whatever fails as a hold is passed on, what anyone was told stays true" {
   })
 }
 
-// Signs in on a new connection, and returns the news that's waiting.
-fn news_at_sign_in(connection: Str, sign_in: Str) -> Text {
-  heard = send(connection, sign_in)
-  news = heard.strip_prefix("OK") else panic("the student wasn't signed in")
-  news.trim_start()
-}
-
-test "whatever fails as an offer is made, a student who got it hears of the sale" {
-  with_server(() => {
-    sign_in = enroll("ann")
-    publish(1)
-    heard = simulate(() => send("ann", subscribe_mat) + receive("ann"))
-
-    restart_after(:power_loss)
-    expect send("till", "SELL 1") == "OK"
-    news = news_at_sign_in("phone", sign_in)
-    expect news == "SOLD 1" or (news == "" and not heard.contains("OFFER"))
-  })
-}
-
-test "whatever fails during a sale, the student hears of it exactly if it happened" {
-  with_server(() => {
-    sign_in = enroll_and_offer("ann")
-    reply = simulate(() => send("staff", "SELL 1"))
-    if reply == "" { wait(30s) }  // A sale whose connection broke may still be on its way to disk.
-
-    sign_in_staff("till")
-    is_sold = send("till", "STOCK") == "OK"
-    expect is_sold or reply != "OK"
-    expect news_at_sign_in("phone", sign_in) == if is_sold { "SOLD 1" } else { mat_offer(1) }
-  })
-}
-
 test "when three tills sell part of a remnant at once, it's cut once" {
   with_server(() => {
     _ = offer_wool("900x1000 plain")
@@ -866,46 +556,6 @@ test "whatever fails during a part sale, all of it is saved or none, and a repea
 
     expect send("till", "STOCK\nHOLDS") == with_rest
     expect news_at_sign_in("phone", sign_ins["bo"]) == "SOLD 2\n{wool_offer(3, "900x600 plain")}"
-  })
-}
-
-test "a student who stops reading holds nobody up, and misses nothing" {
-  with_server(() => {
-    _ = enroll("slow")
-    expect send("slow", "SUBSCRIBE quilt{" {"p".repeat(40)}:1x1:free".repeat(81)}") == "OK"
-    _ = enroll_with_mat("ann")
-    for id in 1..=30 {
-      publish(id)
-      expect receive("ann") == mat_offer(id)
-    }
-
-    expect send("staff", "SELL 1") == "OK"
-    expect receive("ann") == "SOLD 1"
-    backlog = receive("slow")
-    expect backlog.count("OFFER") == 30 and backlog.count("CUT") == 30 * 81
-    expect backlog.count("SOLD 1") == 1
-  })
-}
-
-test "a connection that's behind gets no more offers once their project or its token is replaced" {
-  with_server(() => {
-    sign_in = enroll("ann")
-    for id in 1..=16 {
-      expect send("staff", "PUBLISH linen-{id} 10x10 plain") == "OK {id}"
-    }
-
-    expect send("slow", sign_in) == "OK"
-    pieces = " {"p".repeat(40)}:1x1:free".repeat(100)
-    expect send("ann", "SUBSCRIBE quilt{pieces}").count("OFFER") == 16
-
-    if each(false, true) {
-      expect send("ann", "UNSUBSCRIBE quilt\nSUBSCRIBE quilt top:99x99:free") == "OK\nOK"
-    } else {
-      _ = reissue("ann")
-    }
-
-    // The network holds 64 KB, so the eleventh offer was on its way.
-    expect receive("slow").count("OFFER") == 11
   })
 }
 

@@ -36,6 +36,13 @@ pub fn enroll(name: Str) -> Text {
   sign_in
 }
 
+// Signs in on a new connection, and returns the news that's waiting.
+pub fn news_at_sign_in(connection: Str, sign_in: Str) -> Text {
+  heard = send(connection, sign_in)
+  news = heard.strip_prefix("OK") else panic("the student wasn't signed in")
+  news.trim_start()
+}
+
 // Replaces a student's token, and returns the line that signs them in with the new one.
 pub fn reissue(name: Str) -> Text { "STUDENT {name} {token_in(send("staff", "REISSUE {name}"))}" }
 
