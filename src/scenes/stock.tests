@@ -2,7 +2,7 @@
 import tasks
 import server/scenarios { power_loss, set_disk_fault }
 import ../main { with_server }
-import ./steps { restart, restart_after, send, sign_in_staff }
+import ./steps { refusal, restart, restart_after, send, sign_in_staff }
 
 with scenarios
 
@@ -13,6 +13,18 @@ test "a sold remnant leaves the stock, and its name can be used again" {
     expect send("staff", "SELL 1") == "OK"
     expect send("staff", "PUBLISH linen 500x600 one-way 2x3@4,5") == "OK 2"
     expect send("staff", "STOCK") == "REMNANT 2 linen 500x600 one-way 2x3@4,5\nOK"
+  })
+}
+
+test "a repeated PUBLISH is refused until the sale, and then puts the cloth on sale again" {
+  with_server(() => {
+    felt = "felt 50x50 plain 10x10@5,5 10x10@0,0 10x10@5,5"
+    expect send("staff", "PUBLISH silk 200x100 plain") == "OK 1"
+    expect send("staff", "PUBLISH {felt}") == "OK 2"
+    expect refusal("staff", "PUBLISH {felt}") == "exists"
+    expect send("staff", "SELL 2") == "OK"
+    expect send("staff", "PUBLISH {felt}") == "OK 3"
+    expect send("staff", "STOCK") == "REMNANT 1 silk 200x100 plain\nREMNANT 3 {felt}\nOK"
   })
 }
 

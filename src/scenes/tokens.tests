@@ -85,6 +85,14 @@ test "a student signs in only with their own latest token" {
   })
 }
 
+test "a wrong staff token doesn't close the connection of a student who has signed in" {
+  with_server(() => {
+    _ = enroll("jo")
+    expect refusal("jo", "STAFF guess") == "signed_in"
+    expect send("jo", "PING") == "OK"
+  })
+}
+
 test "a student may be signed in on 20 connections, and on another once one closes" {
   with_server(() => {
     sign_in = enroll_with_mat("ann")
