@@ -7,7 +7,6 @@ import server/saved_state { Database }
 import server/slots
 import ./core_share
 import ./feed { Feed, Search }
-import ./hold_feed { HoldNews }
 import ./offer { Offer }
 import ./offer_book { OfferBook }
 import ./presence { Presence }
@@ -85,13 +84,15 @@ fn catch_up(edit connection: Connection, edit feed: Feed) -> Bool {
     after send_offers(_, _, _) returned _ { Presence.confirm returned _ }
   }
 
-  // It always looks for sales, and sends them whenever it's behind.
-  claim Feed.is_behind_on_sales called
-  claim after Feed.is_behind_on_sales(_, _) returned true { send_sales called }
+  // It always looks for news that goes ahead of the offers, and sends any that it finds.
+  claim Feed.has_news_before_offers called
+  claim after Feed.has_news_before_offers(_, _) returned true { send_urgent_news called }
 
   var client = Presence(), urgent_news_at = Clock.monotonic() + urgent_news_delay
   loop {
-    if feed.is_behind_on_sales(database.state()) { send_sales(edit connection, edit feed) }
+    if feed.has_news_before_offers(database.state()) {
+      send_urgent_news(edit connection, edit feed)
+    }
 
     search = feed.next_search(database.state()) else break
     send_offers(
@@ -109,49 +110,37 @@ fn catch_up(edit connection: Connection, edit feed: Feed) -> Bool {
     client.confirm(edit connection)
   }
 
-  // This comes last so that a student who signs in has seen the remnant that it's about.
+  // The news of holds follows the offers, unless a sale or a long search has brought it forward.
+  // At a sign-in, any sale that the store has ever made does that.
   send_urgent_news(edit connection, edit feed)
   true
 }
 
-// Sends the news of holds and of sales.
+// Sends the news of holds, and then the sales.
 fn send_urgent_news(edit connection: Connection, edit feed: Feed) {
-  claim Feed.is_behind_on_sales called
-  claim after Feed.is_behind_on_sales(_, _) returned true { send_sales called }
+  claim Feed.take_urgent_news called
 
-  if feed.is_behind_on_sales(database.state()) { return send_sales(edit connection, edit feed) }
-  news = feed.take_hold_news(database.state(), Clock.now())
-  if not news.is_empty() { connection.send(replies.hold_lines(news)) }
-}
-
-fn send_sales(edit connection: Connection, edit feed: Feed) {
   // The feed won't return a sale twice, so each one that it returns has to be sent.
   claim if succeeds {
-    any Feed.take_sales(_, _) returned ids {
-      every id in ids { has_sent("SOLD {id}\n") }
+    any Feed.take_urgent_news(_, _, _) returned news {
+      every id in news.sales { has_sent("SOLD {id}\n") }
     }
   }
 
   // Nothing else is called sold. All that goes with them is the news of holds.
   claim before Connection.send(_, line) {
-    (any Feed.take_hold_news(_, _, _) returned news { line == replies.hold_lines(news) })
-      or any Feed.take_sales(_, _) returned ids {
-        any id in ids { line == "SOLD {id}\n" }
-      }
+    any Feed.take_urgent_news(_, _, _) returned news {
+      line == replies.hold_lines(news.holds) or any id in news.sales { line == "SOLD {id}\n" }
+    }
   }
 
-  (hold_news, sold) = take_news_with_sales(edit feed, database.state())
-  if not hold_news.is_empty() { connection.send(replies.hold_lines(hold_news)) }
-  for at, id in sold {
-    invariant every done in sold[..at] { has_sent("SOLD {done}\n") }
+  news = feed.take_urgent_news(database.state(), Clock.now())
+  if not news.holds.is_empty() { connection.send(replies.hold_lines(news.holds)) }
+  for at, id in news.sales {
+    invariant every done in news.sales[..at] { has_sent("SOLD {done}\n") }
 
     connection.send(replies.sold_line(id))
   }
-}
-
-// Both come from one state, or the end of a hold could be found after its remnant's sale was sent.
-fn take_news_with_sales(edit feed: Feed, state: State) -> (List<HoldNews>, List<RemnantId>) {
-  (feed.take_hold_news(state, Clock.now()), feed.take_sales(state))
 }
 
 spec fn has_sent(text: [u8]) -> Bool {

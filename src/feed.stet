@@ -53,10 +53,43 @@ pub fn Feed.has_news(self, state: State) -> Bool {
   @has_urgent_news(state) or ((@next_search(state) is not none) catch _ { true })
 }
 
+// ## Urgent news
+
+// What can't wait for a search, in the order that it has to be sent.
+pub data UrgentNews { holds: List<HoldNews>, sales: List<RemnantId> }
+
 // A sale, a hold or a new token can be told even while nothing can be saved.
 pub fn Feed.has_urgent_news(self, state: State) -> Bool {
   // The check of holds fails if the token was replaced.
   @is_behind_on_sales(state) or (@is_behind_on_holds(state) catch _ { true })
+}
+
+// A sale goes ahead of the offers, and takes the news of holds with it. A new feed is behind on
+// every sale, so this is true at each sign-in once the store has made one.
+pub fn Feed.has_news_before_offers(self, state: State) -> Bool {
+  claim result == (@sale_count != state.stock.sale_count())
+
+  @is_behind_on_sales(state)
+}
+
+// Both kinds come from one state, or the end of a hold could be found after its remnant's sale was
+// sent.
+pub fn Feed.take_urgent_news(edit self, state: State, now: Moment) -> UrgentNews {
+  claim if succeeds {
+    any Feed.take_hold_news(_, _, _) returned holds { holds == result.holds }
+  }
+
+  claim if succeeds and (old self).is_behind_on_sales(state) {
+    any Feed.take_sales(_, _) returned sales { sales == result.sales }
+  }
+
+  claim if succeeds and not (old self).is_behind_on_sales(state) { result.sales.is_empty() }
+
+  holds = @take_hold_news(state, now)
+
+  // Finding sales reads all of the student's offers, so it's skipped unless there's a new one.
+  sales = if @is_behind_on_sales(state) { @take_sales(state) } else { [] }
+  UrgentNews { holds, sales }
 }
 
 // ## Offers
@@ -250,9 +283,7 @@ pub fn Feed.mark_places_shown(edit self, state: State) {
 
 // ## Sales
 
-pub fn Feed.is_behind_on_sales(self, state: State) -> Bool {
-  @sale_count != state.stock.sale_count()
-}
+fn Feed.is_behind_on_sales(self, state: State) -> Bool { @sale_count != state.stock.sale_count() }
 
 // Returns the sales to announce.
 pub fn Feed.take_sales(edit self, state: State) -> List<RemnantId> {

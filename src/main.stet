@@ -49,7 +49,8 @@ claim never uses commands.run_for_student except [Session.respond]
 claim never uses Session.respond except [talk.converse]
 
 // A sale can end a hold, so the news of holds is never sent without a look for sales.
-claim never uses Feed.take_hold_news except [delivery.send_urgent_news, delivery.send_sales]
+claim never uses Feed.take_hold_news except [Feed.take_urgent_news]
+claim never uses Feed.take_urgent_news except [delivery.send_urgent_news]
 
 // Packing is the only long work. It always waits for its turn among the student's connections, and
 // is done on the student's share of the cores.
