@@ -68,19 +68,19 @@ fn read_line_before_retry(
 fn catch_up(edit connection: Connection, edit feed: Feed) -> Bool {
   // A search counts as done only once its offers have been sent.
   claim before Feed.finish(_, done, _) {
-    last send_offers(_, _, sent) returned _ and identical(sent, done)
+    last send_offers(_, _, sent) returned _ and identical(sent, done.run())
   }
 
-  // It runs the searches that the feed gives it, until there are none.
+  // It sends just what's found by the searches that the feed gives it, until there are none.
   claim before send_offers(_, _, sent) {
-    last Feed.next_search returned some(next) and identical(next, sent)
+    last Feed.next_search returned some(next) and identical(sent, next.run())
   }
 
   claim if succeeds and result { last Feed.next_search returned none }
   claim if succeeds and not result { send_offers failed }
 
   // Between any two searches, it checks that the client is still there.
-  claim before send_offers(_, _, _) {
+  claim before run_beside_urgent_news(_, _, _, _) {
     after send_offers(_, _, _) returned _ { Presence.confirm returned _ }
   }
 
@@ -88,19 +88,18 @@ fn catch_up(edit connection: Connection, edit feed: Feed) -> Bool {
   claim Feed.has_news_before_offers called
   claim after Feed.has_news_before_offers(_, _) returned true { send_urgent_news called }
 
-  var client = Presence(), urgent_news_at = Clock.monotonic() + urgent_news_delay
+  var client = Presence()
+
+  // This runs on from one search to the next, or many short ones could hold the news up for good.
+  var urgent_news_at = Clock.monotonic() + urgent_news_delay
   loop {
     if feed.has_news_before_offers(database.state()) {
       send_urgent_news(edit connection, edit feed)
     }
 
     search = feed.next_search(database.state()) else break
-    send_offers(
-      edit connection,
-      edit feed,
-      search,
-      edit urgent_news_at,
-    ) catch error.Error(failure) {
+    offers = run_beside_urgent_news(edit connection, edit feed, search, edit urgent_news_at)
+    send_offers(edit connection, edit feed, offers) catch error.Error(failure) {
       Log.line("can't record an offer: {failure}")
       send_urgent_news(edit connection, edit feed)
       return false
@@ -147,52 +146,18 @@ spec fn has_sent(text: [u8]) -> Bool {
   any Connection.send(_, bytes) returned _ { bytes == text }
 }
 
-fn send_offers(
-  edit connection: Connection,
-  edit feed: Feed,
-  search: Search,
-  edit urgent_news_at: MonotonicTime,
-) {
-  // An offer is saved first, or a crash could leave a student with one that the server has
-  // forgotten.
-  claim before replies.offer_lines(sent) {
-    any record_offers(_, _) returned saved { saved.has(sent.remnant_id) }
-  }
-
-  // Just the offers that the search finds are sent, less those whose remnants have been sold.
-  claim before show(_, _, offer) { search.run().has(offer) }
-  claim if succeeds {
-    every offer in search.run() {
-      (show(_, _, offer) returned _) or any record_offers(_, ids) returned saved {
-        ids.has(offer.remnant_id) and not saved.has(offer.remnant_id)
-      }
-    }
-  }
-
-  connection.flush()
-  found = run_beside_urgent_news(edit connection, edit feed, search, edit urgent_news_at) else {
-    connection.mark_idle()  // Otherwise the connection is reset, which can lose what was sent.
-    fail EndReason.draining
-  }
-
-  if found.is_empty() { return }
-
-  recorded = record_offers(feed.pass, found.map(offer => offer.remnant_id))
-  for offer in found {
-    if recorded.has(offer.remnant_id) { show(edit connection, edit feed, offer) }
-  }
-}
-
-// A search may wait seconds for its turn, so meanwhile this sends the urgent news. If that
-// includes the sale of one of the search's remnants, `record_offers` then leaves it out.
+// A search may wait seconds for its turn, so meanwhile this sends the urgent news, first at
+// `urgent_news_at`. If that includes the sale of one of the search's remnants, `record_offers` then
+// leaves it out.
 fn run_beside_urgent_news(
   edit connection: Connection,
   edit feed: Feed,
   search: Search,
   edit urgent_news_at: MonotonicTime,
-) -> List<Offer>? {
-  claim if succeeds and result is some(found) { identical(found, search.run()) }
+) -> List<Offer> {
+  claim if succeeds { identical(result, search.run()) }
 
+  connection.flush()
   pass = copy feed.pass
   has_ended = tasks.Notify.new()
   (_, found) = has_ended.watch(
@@ -210,7 +175,10 @@ fn run_beside_urgent_news(
     )
   )
 
-  found
+  found else {
+    connection.mark_idle()  // Otherwise the connection is reset, which can lose what was sent.
+    fail EndReason.draining
+  }
 }
 
 // A student's connections take turns, so however many there are, they use one core between them.
@@ -229,6 +197,31 @@ fn run_in_turn(search: Search, pass: Pass) -> List<Offer>? {
       ((id, remnant)) => search.offer_on(id, remnant),
     ),
   )
+}
+
+fn send_offers(edit connection: Connection, edit feed: Feed, offers: List<Offer>) {
+  // An offer is saved first, or a crash could leave a student with one that the server has
+  // forgotten.
+  claim before replies.offer_lines(sent) {
+    any record_offers(_, _) returned saved { saved.has(sent.remnant_id) }
+  }
+
+  // Just these offers are sent, less those whose remnants have been sold.
+  claim before show(_, _, offer) { offers.has(offer) }
+  claim if succeeds {
+    every offer in offers {
+      (show(_, _, offer) returned _) or any record_offers(_, ids) returned saved {
+        ids.has(offer.remnant_id) and not saved.has(offer.remnant_id)
+      }
+    }
+  }
+
+  if offers.is_empty() { return }
+
+  recorded = record_offers(feed.pass, offers.map(offer => offer.remnant_id))
+  for offer in offers {
+    if recorded.has(offer.remnant_id) { show(edit connection, edit feed, offer) }
+  }
 }
 
 fn show(edit connection: Connection, edit feed: Feed, offer: Offer) {
