@@ -207,10 +207,10 @@ fn send_offers(edit connection: Connection, edit feed: Feed, offers: List<Offer>
   }
 
   // Just these offers are sent, less those whose remnants have been sold.
-  claim before show(_, _, offer) { offers.has(offer) }
+  claim before send_offer(_, _, offer) { offers.has(offer) }
   claim if succeeds {
     every offer in offers {
-      (show(_, _, offer) returned _) or any record_offers(_, ids) returned saved {
+      (send_offer(_, _, offer) returned _) or any record_offers(_, ids) returned saved {
         ids.has(offer.remnant_id) and not saved.has(offer.remnant_id)
       }
     }
@@ -220,25 +220,25 @@ fn send_offers(edit connection: Connection, edit feed: Feed, offers: List<Offer>
 
   recorded = record_offers(feed.pass, offers.map(offer => offer.remnant_id))
   for offer in offers {
-    if recorded.has(offer.remnant_id) { show(edit connection, edit feed, offer) }
+    if recorded.has(offer.remnant_id) { send_offer(edit connection, edit feed, offer) }
   }
 }
 
-fn show(edit connection: Connection, edit feed: Feed, offer: Offer) {
+fn send_offer(edit connection: Connection, edit feed: Feed, offer: Offer) {
   // It's sent exactly if it's still current. Sending the one before may have taken a while.
-  claim before Feed.may_show(_, _, state) {
+  claim before Feed.may_offer(_, _, state) {
     last Database<State>.state returned latest and identical(state, latest.value)
   }
 
-  claim before Connection.send(_, _) { last Feed.may_show(_, offer, _) returned true }
+  claim before Connection.send(_, _) { last Feed.may_offer(_, offer, _) returned true }
   claim if succeeds {
-    has_sent(replies.offer_lines(offer)) or Feed.may_show(_, offer, _) returned false
+    has_sent(replies.offer_lines(offer)) or Feed.may_offer(_, offer, _) returned false
   }
 
-  claim before Connection.send(_, _) { Feed.mark_shown(_, offer.remnant_id) called }
+  claim before Connection.send(_, _) { Feed.mark_told_of(_, offer.remnant_id) called }
 
-  if not feed.may_show(offer, database.state()) { return }
-  feed.mark_shown(offer.remnant_id)
+  if not feed.may_offer(offer, database.state()) { return }
+  feed.mark_told_of(offer.remnant_id)
   connection.send(replies.offer_lines(offer))
 }
 

@@ -19,9 +19,9 @@ pub type Feed {
   // The last remnant that each project was tried on.
   searched_through: Map<ProjectId, RemnantId> = Map(),
 
-  // The remnants that this connection has told of, until it hears of their sale. The offer book
-  // isn't enough, since the student may acknowledge a sale on a quicker connection.
-  shown: Set<RemnantId> = Set(),
+  // The remnants that this connection has told of in any way, until it hears of their sale. The
+  // offer book isn't enough, since the student may acknowledge a sale on a quicker connection.
+  told_of: Set<RemnantId> = Set(),
 
   // The sales that this connection has heard of, and that may not be acknowledged yet.
   announced: Set<RemnantId> = Set(),
@@ -225,7 +225,7 @@ pub fn no_remnant_is_skipped(
 }
 
 // The student's project or token can be replaced while an offer waits to be sent.
-pub fn Feed.may_show(self, offer: Offer, state: State) -> Bool {
+pub fn Feed.may_offer(self, offer: Offer, state: State) -> Bool {
   claim result
     == (state.roster.accepts(@pass)
       and state.projects.rows.row((@pass.name, offer.project_name)) is some(saved)
@@ -234,16 +234,6 @@ pub fn Feed.may_show(self, offer: Offer, state: State) -> Bool {
   student = state.roster.admit(@pass) catch _ { return false }
   project = state.projects.rows.get((student.name, offer.project_name)) else return false
   project.pieces == offer.pieces
-}
-
-pub fn Feed.mark_shown(edit self, id: RemnantId) {
-  claim every other: Int {
-    @shown.has(other) == (other == id or (old @shown).has(other))
-  }
-
-  claim identical(self, Feed { ..old self, shown: @shown })
-
-  @shown.add(id)
 }
 
 // ## Holds
@@ -255,33 +245,44 @@ fn Feed.is_behind_on_holds(self, state: State) -> Bool {
 pub fn Feed.take_hold_news(edit self, state: State, now: Moment) -> List<HoldNews> {
   // Whatever is told of is remembered until its sale, and nothing is forgotten.
   claim if succeeds {
-    every news in result { @shown.has(news.remnant_id()) }
+    every news in result { @told_of.has(news.remnant_id()) }
   }
 
   claim every id: Int {
-    if (old @shown).has(id) { @shown.has(id) }
+    if (old @told_of).has(id) { @told_of.has(id) }
   }
 
   if not @is_behind_on_holds(state) { return [] }
   news = @holds.take_news(state.roster.admit(@pass), state.holds, now)
-  @shown.extend(news.map(item => item.remnant_id()))
+  @told_of.extend(news.map(item => item.remnant_id()))
   news
 }
 
-pub fn Feed.mark_places_shown(edit self, state: State) {
+// ## Sales
+
+// Whatever tells of a remnant has to mark it, so that this connection tells of its sale.
+pub fn Feed.mark_told_of(edit self, id: RemnantId) {
+  claim every other: Int {
+    @told_of.has(other) == (other == id or (old @told_of).has(other))
+  }
+
+  claim identical(self, Feed { ..old self, told_of: @told_of })
+
+  @told_of.add(id)
+}
+
+pub fn Feed.mark_places_told_of(edit self, state: State) {
   claim if succeeds {
     every id: Int {
-      @shown.has(id) == ((old @shown).has(id) or is_in_line(state.holds, id, @pass.name))
+      @told_of.has(id) == ((old @told_of).has(id) or is_in_line(state.holds, id, @pass.name))
     }
   }
 
-  claim identical(self, Feed { ..old self, shown: @shown })
+  claim identical(self, Feed { ..old self, told_of: @told_of })
 
   places = state.holds.places_of(state.roster.admit(@pass))
-  @shown.extend(places.map(place => place.remnant_id))
+  @told_of.extend(places.map(place => place.remnant_id))
 }
-
-// ## Sales
 
 fn Feed.is_behind_on_sales(self, state: State) -> Bool { @sale_count != state.stock.sale_count() }
 
@@ -296,15 +297,15 @@ pub fn Feed.take_sales(edit self, state: State) -> List<RemnantId> {
       result.has(id)
         == (state.stock.is_sold(id)
           and not (old @announced).has(id)
-          and (state.offers.entries.has((@pass.name, id)) or (old @shown).has(id)))
+          and (state.offers.entries.has((@pass.name, id)) or (old @told_of).has(id)))
     }
   }
 
-  // No later sale is written off: an offer is remembered until its sale, and only a sale that was
-  // returned counts as announced.
+  // No later sale is written off: what was told of is remembered until its sale, and only a sale
+  // that was returned counts as announced.
   claim if succeeds {
     every id: Int {
-      @shown.has(id) == ((old @shown).has(id) and not state.stock.is_sold(id))
+      @told_of.has(id) == ((old @told_of).has(id) and not state.stock.is_sold(id))
     }
   }
 
@@ -326,17 +327,16 @@ pub fn Feed.take_sales(edit self, state: State) -> List<RemnantId> {
   claim if succeeds { @sale_count == state.stock.sale_count() }
   claim identical(@pass, old @pass) and identical(@searched_through, old @searched_through)
 
-  offered = Set.of(state.offers.offered_to(state.roster.admit(@pass))).union(@shown)
-  sold = offered.keys().filter(id => state.stock.is_sold(id))
+  offered = Set.of(state.offers.offered_to(state.roster.admit(@pass)))
+  known = offered.union(@told_of)
+  sold = known.keys().filter(id => state.stock.is_sold(id))
   unheard = sold.filter(id => not @announced.has(id))
 
-  prove every id: Int {
-    sold.has(id) == (offered.has(id) and state.stock.is_sold(id))
-  }
+  prove every id: Int { sold.has(id) == (known.has(id) and state.stock.is_sold(id)) }
 
   prove every id: Int { unheard.has(id) == (sold.has(id) and not @announced.has(id)) }
 
-  @shown.retain(id => not state.stock.is_sold(id))
+  @told_of.retain(id => not state.stock.is_sold(id))
   @announced = Set.of(sold)
   @sale_count = state.stock.sale_count()
   unheard.sorted()

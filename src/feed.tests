@@ -34,7 +34,7 @@ fn Client.catch_up(edit self, edit state: State, edit history: History) {
     found = search.run().map(offer => offer.remnant_id)
     for id in state.offers.record(state.roster.admit(ann()), found, state.stock) {
       expect not @sales.has(id) and @offers.add((search.project.id, id))
-      @feed.mark_shown(id)
+      @feed.mark_told_of(id)
       history.offered.add(id)
     }
 

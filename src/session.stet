@@ -80,8 +80,8 @@ fn respond_to_student(edit feed: Feed, command: StudentCommand, hold_term: Durat
 
   // These replies tell of a place in line, so this connection has to tell of the sale that ends it.
   match command {
-    :hold(id) => feed.mark_shown(id)
-    :list_holds => feed.mark_places_shown(database.state())
+    :hold(id) => feed.mark_told_of(id)
+    :list_holds => feed.mark_places_told_of(database.state())
     else => {}
   }
 
