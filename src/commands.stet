@@ -1,6 +1,5 @@
 // Carries out the commands of a client who has signed in. A write gets its reply only once it's on
 // disk.
-import server/rules
 import server/saved_state { Database, Tx }
 import ./cutting_rules { is_rest }
 import ./geometry { Length }
@@ -14,9 +13,17 @@ import ./replies
 import ./requests { StaffCommand, StudentCommand }
 import ./roster { Pass, Roster }
 import ./sewing { Cloth }
-import ./state { State, database }
+import ./state { State, change, database }
 import ./stock { Remnant, RemnantId, Stock }
 import ./turn_rules { gives_full_terms, has_lapsed, is_holder, keeps_others_places, keeps_place }
+
+// A change that may begin or end a hold, and so needs the time.
+inline fn change_lines<T: Copy + Owned>(
+  hold_term: Duration,
+  f: pure fn(edit State, Timing) -> T fails Rejection,
+) -> T {
+  change((state, tx) => f(edit state, Timing { now: tx.now, term: hold_term }))
+}
 
 pub fn run_for_staff(command: StaffCommand, hold_term: Duration) -> Text {
   // All that goes on sale is the remnant that was given, or the rest that's left by the given cut.
@@ -72,28 +79,20 @@ pub fn run_for_staff(command: StaffCommand, hold_term: Duration) -> Text {
 
   match command {
     :publish(remnant) => {
-      id = database.change(rules.no_caller(), (state, _) => state.stock.publish(remnant))
+      id = change((state, _) => state.stock.publish(remnant))
       "OK {id}\n"
     }
     :sell(id, buyer) => {
-      database.change(rules.no_caller(), (state, tx) => {
-        sell(edit state, id, buyer, Timing { now: tx.now, term: hold_term })
-      })
-
+      change_lines(hold_term, (state, timing) => sell(edit state, id, buyer, timing))
       replies.ok
     }
     :sell_part(id, length, buyer) => {
-      rest_id = database.change(rules.no_caller(), (state, tx) => {
-        sell_part(edit state, id, length, buyer, Timing { now: tx.now, term: hold_term })
-      })
-
+      rest_id =
+        change_lines(hold_term, (state, timing) => sell_part(edit state, id, length, buyer, timing))
       "OK {rest_id}\n"
     }
     :release(id, holder) => {
-      database.change(rules.no_caller(), (state, tx) => {
-        release(edit state, id, holder, Timing { now: tx.now, term: hold_term })
-      })
-
+      change_lines(hold_term, (state, timing) => release(edit state, id, holder, timing))
       replies.ok
     }
     :list_stock => {
@@ -107,12 +106,12 @@ pub fn run_for_staff(command: StaffCommand, hold_term: Duration) -> Text {
     }
     :enroll(name) => {
       token = roster.new_token()
-      database.change(rules.no_caller(), (state, _) => state.roster.enroll(name, token))
+      change((state, _) => state.roster.enroll(name, token))
       "OK {token}\n"
     }
     :reissue(name) => {
       token = roster.new_token()
-      database.change(rules.no_caller(), (state, _) => state.roster.reissue(name, token))
+      change((state, _) => state.roster.reissue(name, token))
       "OK {token}\n"
     }
   }
@@ -264,29 +263,21 @@ pub fn run_for_student(pass: Pass, command: StudentCommand, hold_term: Duration)
 
   match command {
     :subscribe(name, pieces) => {
-      database.change(rules.no_caller(), (state, tx) => {
-        subscribe(edit state, pass, name, Project { id: tx.new_id(), pieces })
-      })
-
+      change((state, tx) => subscribe(edit state, pass, name, Project { id: tx.new_id(), pieces }))
       replies.ok
     }
     :unsubscribe(name) => {
-      database.change(rules.no_caller(), (state, _) => unsubscribe(edit state, pass, name))
+      change((state, _) => unsubscribe(edit state, pass, name))
       replies.ok
     }
     :acknowledge_sale(id) => {
-      database.change(rules.no_caller(), (state, _) => acknowledge_sale(edit state, pass, id))
+      change((state, _) => acknowledge_sale(edit state, pass, id))
       replies.ok
     }
     :list_projects => list_projects(database.state(), pass)
-    :hold(id) => database.change(rules.no_caller(), (state, tx) => {
-      hold(edit state, pass, id, Timing { now: tx.now, term: hold_term })
-    })
+    :hold(id) => change_lines(hold_term, (state, timing) => hold(edit state, pass, id, timing))
     :release(id) => {
-      database.change(rules.no_caller(), (state, tx) => {
-        leave_line(edit state, pass, id, Timing { now: tx.now, term: hold_term })
-      })
-
+      change_lines(hold_term, (state, timing) => leave_line(edit state, pass, id, timing))
       replies.ok
     }
     :list_holds => {

@@ -2,7 +2,6 @@
 import error
 import tasks
 import server/listener { Connection, EndReason }
-import server/rules
 import server/saved_state { Database }
 import server/slots
 import ./core_share
@@ -12,7 +11,7 @@ import ./offer_book { OfferBook }
 import ./presence { Presence }
 import ./replies
 import ./roster { Pass }
-import ./state { State, database }
+import ./state { State, change, database }
 import ./stock { RemnantId }
 
 const retry_delay = 5s
@@ -252,7 +251,5 @@ fn record_offers(pass: Pass, ids: List<RemnantId>) -> List<RemnantId> {
     any OfferBook.record(_, _, _, _) returned saved { saved == result }
   }
 
-  database.change(rules.no_caller(), (state, _) => {
-    state.offers.record(state.roster.admit(pass), ids, state.stock)
-  })
+  change((state, _) => state.offers.record(state.roster.admit(pass), ids, state.stock))
 }

@@ -1,8 +1,7 @@
 // Ends holds when their time is up, with no request needed.
 import tasks
-import server/rules
 import ./holds { Timing }
-import ./state { database }
+import ./state { change, database }
 
 // A hold lapses on a whole second, so this looks at the start of each. It runs until it's canceled.
 pub fn watch(hold_term: Duration) {
@@ -18,7 +17,7 @@ pub fn try_to_save(hold_term: Duration) {
 // Ends each hold that has lapsed, and begins the next.
 pub fn save(hold_term: Duration) {
   if database.state().holds.lapsed(Clock.now()).is_empty() { return }
-  database.change(rules.no_caller(), (state, tx) => {
+  change((state, tx) => {
     tx.allow_when_full()
     state.holds.end_lapsed(Timing { now: tx.now, term: hold_term })
   })

@@ -1,4 +1,5 @@
 // The stored data, and the rules that every change to it has to follow.
+import server/rules
 import server/saved_state
 import server/store
 import ./holds { Holds }
@@ -20,6 +21,12 @@ pub data State {
 pub State is store.Tables
 
 pub const database = saved_state.Database<State>.new()
+
+// Saves the edits that `f` makes, or none of them if it fails. The store is told of no caller,
+// since session.stet and the roster check who may do what.
+pub inline fn change<T: Copy + Owned, E: Copy + Owned>(f: saved_state.Edit<State, T, E>) -> T {
+  database.change(rules.no_caller(), f)
+}
 
 pub State is saved_state.Stored {
   fn rules(before: State, after: State, edit tx: saved_state.Tx) {
