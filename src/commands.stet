@@ -48,8 +48,8 @@ pub fn run_for_staff(command: StaffCommand, hold_term: Duration) -> Text {
     command == :sell_part(id, length, buyer) and timing.term == hold_term
   }
 
-  claim before release(_, id, holder, timing) {
-    command == :release(id, holder) and timing.term == hold_term
+  claim before release_hold(_, id, holder, timing) {
+    command == :release_hold(id, holder) and timing.term == hold_term
   }
 
   // The sale and the rest are one change to the store.
@@ -57,7 +57,7 @@ pub fn run_for_staff(command: StaffCommand, hold_term: Duration) -> Text {
 
   // OK means that it was done.
   claim if succeeds and command is :sell(_, _) { Stock.sell returned _ }
-  claim if succeeds and command is :release(_, _) { Holds.release returned _ }
+  claim if succeeds and command is :release_hold(_, _) { Holds.release returned _ }
   claim if succeeds and command is :publish(_) {
     any Stock.publish(_, _) returned id { result == "OK {id}\n" }
   }
@@ -91,8 +91,8 @@ pub fn run_for_staff(command: StaffCommand, hold_term: Duration) -> Text {
         change_lines(hold_term, (state, timing) => sell_part(edit state, id, length, buyer, timing))
       "OK {rest_id}\n"
     }
-    :release(id, holder) => {
-      change_lines(hold_term, (state, timing) => release(edit state, id, holder, timing))
+    :release_hold(id, holder) => {
+      change_lines(hold_term, (state, timing) => release_hold(edit state, id, holder, timing))
       replies.ok
     }
     :list_stock => {
@@ -205,7 +205,7 @@ fn sell_part(
   state.stock.publish(Remnant { name: whole.name, cloth: rest })
 }
 
-fn release(edit state: State, id: RemnantId, holder: Name, timing: Timing) {
+fn release_hold(edit state: State, id: RemnantId, holder: Name, timing: Timing) {
   claim keeps_others_places((old state).holds, state.holds, id, holder, timing.now)
   claim gives_full_terms((old state).holds, state.holds, timing)
 
@@ -232,7 +232,7 @@ pub fn run_for_student(pass: Pass, command: StudentCommand, hold_term: Duration)
   }
 
   claim before leave_line(_, asker, id, timing) {
-    identical(asker, pass) and command == :release(id) and timing.term == hold_term
+    identical(asker, pass) and command == :leave_line(id) and timing.term == hold_term
   }
 
   // A project with an old one's id would skip the remnants that the old one was tried on.
@@ -245,7 +245,7 @@ pub fn run_for_student(pass: Pass, command: StudentCommand, hold_term: Duration)
   claim if succeeds and command is :unsubscribe(_) { Projects.unsubscribe returned _ }
   claim if succeeds and command is :acknowledge_sale(_) { OfferBook.acknowledge_sale returned _ }
   claim if succeeds and command is :hold(_) { Holds.join returned _ }
-  claim if succeeds and command is :release(_) { Holds.leave returned _ }
+  claim if succeeds and command is :leave_line(_) { Holds.leave returned _ }
 
   // Nothing is added to the replies that privacy.stet compares.
   claim if succeeds {
@@ -276,7 +276,7 @@ pub fn run_for_student(pass: Pass, command: StudentCommand, hold_term: Duration)
     }
     :list_projects => list_projects(database.state(), pass)
     :hold(id) => change_lines(hold_term, (state, timing) => hold(edit state, pass, id, timing))
-    :release(id) => {
+    :leave_line(id) => {
       change_lines(hold_term, (state, timing) => leave_line(edit state, pass, id, timing))
       replies.ok
     }

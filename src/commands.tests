@@ -246,7 +246,7 @@ test "replies, listings and news agree with a plain model" (steps: List<Step>) {
         edit state,
         edit model,
         draft => {
-          release(edit draft, latest[origin - 1], names[who], timing)
+          release_hold(edit draft, latest[origin - 1], names[who], timing)
           "OK"
         },
         draft => draft.release(who, latest[origin - 1]),

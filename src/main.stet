@@ -37,11 +37,11 @@ claim never uses Projects.unsubscribe except [commands.run_for_student]
 claim never uses OfferBook.acknowledge_sale except [commands.run_for_student]
 claim never uses Holds.join except [commands.hold]
 claim never uses Holds.leave except [commands.leave_line]
-claim never uses Holds.release except [commands.release]
+claim never uses Holds.release except [commands.release_hold]
 claim never uses Holds.end_for_sale except [commands.sell]
 claim never uses commands.hold except [commands.run_for_student]
 claim never uses commands.leave_line except [commands.run_for_student]
-claim never uses commands.release except [commands.run_for_staff]
+claim never uses commands.release_hold except [commands.run_for_staff]
 claim never uses commands.sell except [commands.run_for_staff]
 claim never uses commands.sell_part except [commands.run_for_staff]
 claim never uses commands.run_for_staff except [Session.respond]

@@ -28,7 +28,7 @@ fn run(
     :acknowledge_sale(id) => commands.acknowledge_sale(edit state, pass, id)
     :list_projects => return commands.list_projects(state, pass)
     :hold(id) => return commands.hold(edit state, pass, id, timing)
-    :release(id) => commands.leave_line(edit state, pass, id, timing)
+    :leave_line(id) => commands.leave_line(edit state, pass, id, timing)
     :list_holds => return commands.list_holds(state, pass)
   }
 
@@ -84,7 +84,7 @@ pub fn a_command_leaves_others_alone(
 }
 
 fn is_about_lines(command: StudentCommand) -> Bool {
-  command is :hold(_) | :release(_) | :list_holds
+  command is :hold(_) | :leave_line(_) | :list_holds
 }
 
 // Whatever one student does, another gets the same reply or the same refusal, unless both of their

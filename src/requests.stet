@@ -25,7 +25,7 @@ pub type StaffCommand =
   | publish(Remnant)
   | sell(id: RemnantId, buyer: Name?)
   | sell_part(id: RemnantId, length: Length, buyer: Name?)
-  | release(id: RemnantId, holder: Name)
+  | release_hold(id: RemnantId, holder: Name)
   | list_stock
   | list_holds
   | enroll(Name)
@@ -37,7 +37,7 @@ pub type StudentCommand =
   | list_projects
   | acknowledge_sale(RemnantId)
   | hold(RemnantId)
-  | release(RemnantId)
+  | leave_line(RemnantId)
   | list_holds
 
 pub fn parse(line: [u8]) -> Request {
@@ -87,11 +87,11 @@ pub fn parse(line: [u8]) -> Request {
     typed.size == 2 and typed[0] == "HOLD" and means_number(typed[1], id)
   }
 
-  claim if succeeds and result is :for_student(:release(id)) {
+  claim if succeeds and result is :for_student(:leave_line(id)) {
     typed.size == 2 and typed[0] == "RELEASE" and means_number(typed[1], id)
   }
 
-  claim if succeeds and result is :for_staff(:release(id, holder)) {
+  claim if succeeds and result is :for_staff(:release_hold(id, holder)) {
     typed.size == 3 and typed[0] == "RELEASE" and means_number(typed[1], id) and typed[2] == holder
   }
 
@@ -117,7 +117,7 @@ pub fn parse(line: [u8]) -> Request {
       buyer = if words.size == 4 { some(parse_name(words[3])) } else { none }
       :for_staff(:sell_part(remnant_id, length, buyer))
     }
-    ["RELEASE", id, holder] => :for_staff(:release(parse_remnant_id(id), parse_name(holder)))
+    ["RELEASE", id, holder] => :for_staff(:release_hold(parse_remnant_id(id), parse_name(holder)))
     ["STOCK"] => :for_staff(:list_stock)
     ["ENROLL", name] => :for_staff(:enroll(parse_name(name)))
     ["REISSUE", name] => :for_staff(:reissue(parse_name(name)))
@@ -127,7 +127,7 @@ pub fn parse(line: [u8]) -> Request {
     ["PROJECTS"] => :for_student(:list_projects)
     ["ACK", id] => :for_student(:acknowledge_sale(parse_remnant_id(id)))
     ["HOLD", id] => :for_student(:hold(parse_remnant_id(id)))
-    ["RELEASE", id] => :for_student(:release(parse_remnant_id(id)))
+    ["RELEASE", id] => :for_student(:leave_line(parse_remnant_id(id)))
     ["HOLDS"] => :list_holds
     [word, ..] if is_command(word) => fail Rejection.arguments
     else => fail Rejection.unknown
