@@ -17,7 +17,6 @@ pub type Request =
   | sign_in(Credentials)
   | for_staff(StaffCommand)
   | for_student(StudentCommand)
-  | list_holds  // This is for staff and students alike.
 
 pub type Credentials = staff(token: Text) | student(name: Name, token: Text)
 
@@ -40,7 +39,8 @@ pub type StudentCommand =
   | leave_line(RemnantId)
   | list_holds
 
-pub fn parse(line: [u8]) -> Request {
+// Staff and students both write HOLDS, so only the sender tells which command it is.
+pub fn parse(line: [u8], is_from_student: Bool = false) -> Request {
   spec typed = line.word_list()
 
   // A remnant or a project is just what was typed.
@@ -95,6 +95,9 @@ pub fn parse(line: [u8]) -> Request {
     typed.size == 3 and typed[0] == "RELEASE" and means_number(typed[1], id) and typed[2] == holder
   }
 
+  claim if succeeds and result is :for_student(:list_holds) { is_from_student }
+  claim if succeeds and result is :for_staff(:list_holds) { not is_from_student }
+
   // Only a request that takes a WIDTHxLENGTH is ever told to write one.
   claim if fails :bad_size { typed[0] == "PUBLISH" or typed[0] == "SUBSCRIBE" }
 
@@ -128,7 +131,7 @@ pub fn parse(line: [u8]) -> Request {
     ["ACK", id] => :for_student(:acknowledge_sale(parse_remnant_id(id)))
     ["HOLD", id] => :for_student(:hold(parse_remnant_id(id)))
     ["RELEASE", id] => :for_student(:leave_line(parse_remnant_id(id)))
-    ["HOLDS"] => :list_holds
+    ["HOLDS"] => if is_from_student { :for_student(:list_holds) } else { :for_staff(:list_holds) }
     [word, ..] if is_command(word) => fail Rejection.arguments
     else => fail Rejection.unknown
   }

@@ -51,6 +51,11 @@ expect parse(
   each("HOLD", "HOLD 1 ann", "HOLDS 1", "RELEASE", "RELEASE 1 ann bo", "SELL 1 ann bo")
 ) fails Rejection.arguments
 
+test "HOLDS is a student's command from a student, and staff's from anyone else" {
+  expect parse("HOLDS", is_from_student: true) == :for_student(:list_holds)
+  expect parse("HOLDS", is_from_student: false) == :for_staff(:list_holds)
+}
+
 test "a part sale has a number and a length, and may have a buyer" {
   expect parse("SELLPART 7 1") == :for_staff(:sell_part(7, 1, none))
   expect parse("SELLPART 7 100000 ann") == :for_staff(:sell_part(7, 100_000, "ann"))

@@ -31,24 +31,19 @@ pub fn Session.respond(
 ) -> Text {
   // A command is run as it was given, and only for the client whom it's meant for.
   claim before commands.run_for_staff(command, _) {
-    old self is :staff
-      and (request == :for_staff(command) or (request is :list_holds and command is :list_holds))
+    old self is :staff and request == :for_staff(command)
   }
 
   claim before commands.run_for_student(pass, command, _) {
-    old self is :student(feed)
-      and identical(pass, feed.pass)
-      and (request == :for_student(command) or (request is :list_holds and command is :list_holds))
+    old self is :student(feed) and identical(pass, feed.pass) and request == :for_student(command)
   }
 
   // The reply to a command is that command's own.
-  claim if succeeds
-      and (request is :for_staff(_) or (request is :list_holds and old self is :staff)) {
+  claim if succeeds and request is :for_staff(_) {
     any commands.run_for_staff(_, _) returned reply { result == reply }
   }
 
-  claim if succeeds
-      and (request is :for_student(_) or (request is :list_holds and old self is not :staff)) {
+  claim if succeeds and request is :for_student(_) {
     any commands.run_for_student(_, _, _) returned reply { result == reply }
   }
 
@@ -66,11 +61,6 @@ pub fn Session.respond(
     :for_student(command) => {
       :student(feed) = edit self else fail Rejection.students_only
       respond_to_student(edit feed, command, hold_term)
-    }
-    :list_holds => match edit self {
-      :stranger => fail Rejection.staff_only
-      :staff => commands.run_for_staff(:list_holds, hold_term)
-      :student(feed) => respond_to_student(edit feed, :list_holds, hold_term)
     }
   }
 }

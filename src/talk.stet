@@ -56,7 +56,12 @@ fn converse(
     reply = if line.trim().is_empty() {
       ""
     } else {
-      session.respond(requests.parse(line), connection.socket, staff_tokens, hold_term) catch e {
+      session.respond(
+        requests.parse(line, is_from_student: session is :student(_)),
+        connection.socket,
+        staff_tokens,
+        hold_term,
+      ) catch e {
         match e {
           Rejection(reason) if reason.ends_connection() =>
             return connection.send(replies.rejected(reason))
