@@ -20,6 +20,8 @@ pub const maybe_saved = "ERR unsure that may or may not have been saved\n"
 
 pub fn rejected(reason: Rejection) -> Text { "ERR {reason.code()} {reason.explanation}\n" }
 
+pub fn goodbye(reason: Rejection) -> Text { "BYE {reason.code()}\n" }
+
 pub fn remnant_line(id: RemnantId, remnant: Remnant) -> Text {
   "REMNANT {id} {remnant_words(remnant)}\n"
 }

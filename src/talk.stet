@@ -23,6 +23,8 @@ pub const options: listener.Options = listener.Options {
   memory_per_connection: 1 << 20,  // A search for the largest project holds most of this.
 }
 
+// A connection that's stuck sending to a client who doesn't read can't notice that its token was
+// replaced. So all of its waits are canceled when `seats.cut_off_old_tokens` wakes `cut_off`.
 pub fn handle_connection(
   edit connection: listener.Connection,
   staff_tokens: config.Tokens,
@@ -32,6 +34,7 @@ pub fn handle_connection(
   tasks.cancel_on_wake(cut_off, () => converse(edit connection, cut_off, staff_tokens, hold_term))
 }
 
+// Answers each line in turn, until the connection has to end.
 fn converse(
   edit connection: listener.Connection,
   cut_off: tasks.Notify,
@@ -50,25 +53,11 @@ fn converse(
   var session = Session.stranger, seat: Seat? = none
   loop {
     line = read_request(edit connection, edit session) catch Rejection(reason) {
-      return connection.send("BYE {reason.code()}\n")
+      return connection.send(replies.goodbye(reason))
     }
 
-    reply = if line.trim().is_empty() {
-      ""
-    } else {
-      session.respond(
-        requests.parse(line, is_from_student: session is :student(_)),
-        connection.socket,
-        staff_tokens,
-        hold_term,
-      ) catch e {
-        match e {
-          Rejection(reason) if reason.ends_connection() =>
-            return connection.send(replies.rejected(reason))
-          Rejection(reason) => replies.rejected(reason)
-          error.Error(failure) => report_failed_save(failure)
-        }
-      }
+    reply = answer(edit session, line, connection.socket, staff_tokens, hold_term) catch reason {
+      return connection.send(replies.rejected(reason))
     }
 
     seats.assign(edit seat, session.party(), places, cut_off) catch reason {
@@ -76,12 +65,7 @@ fn converse(
     }
 
     connection.send(reply)
-
-    // Whoever has signed in may stay silent all day. TCP keepalive drops a dead connection.
-    if session is not :stranger {
-      connection.idle_timeout = forever
-      connection.evict_when_full = :never
-    }
+    if session is not :stranger { allow_silence(edit connection) }
   }
 }
 
@@ -94,9 +78,35 @@ fn read_request(edit connection: listener.Connection, edit session: Session) -> 
   connection.read_line(max_line_size)
 }
 
+// Returns the reply to a line, which may be a refusal. Fails if the refusal ends the connection.
+fn answer(
+  edit session: Session,
+  line: [u8],
+  socket: net.Conn,
+  staff_tokens: config.Tokens,
+  hold_term: Duration,
+) -> Text {
+  if line.trim().is_empty() { return "" }
+
+  is_from_student = session is :student(_)
+  session.respond(requests.parse(line, is_from_student), socket, staff_tokens, hold_term) catch e {
+    match e {
+      Rejection(reason) if reason.ends_connection() => fail reason
+      Rejection(reason) => replies.rejected(reason)
+      error.Error(failure) => report_failed_save(failure)
+    }
+  }
+}
+
 fn report_failed_save(failure: error.Error) -> Text {
   Log.line("can't save a change: {failure}")
   if failure.had_no_effect() { replies.not_saved } else { replies.maybe_saved }
+}
+
+// Whoever has signed in may stay silent all day. TCP keepalive drops a dead connection.
+fn allow_silence(edit connection: listener.Connection) {
+  connection.idle_timeout = forever
+  connection.evict_when_full = :never
 }
 
 pub fn send_goodbye(socket: net.Conn, reason: listener.EndReason) {
