@@ -1,4 +1,4 @@
-// Limits the connections that each party holds, so that only staff could fill the server.
+// Limits the connections that each party has, so that only staff could fill the server.
 import tasks
 import ./rejection { Rejection }
 import ./roster { Pass }
@@ -14,55 +14,55 @@ const goodbye_time = 2s
 // the token too, so that connections with an old one take no seats from the new one.
 pub type Party = strangers | staff | student(Pass)
 
-pub shared port Seats = SeatChart { reserve, release, holders }
+pub shared port Seats = SeatChart { reserve, release, occupants }
 
 default Seats = SeatChart {}
 
 // However its connection ends, a seat is dropped, and that frees it.
 pub unique type Seat { number: Int, party: Party } cleanup Seats.release(number)
 
-// Moves a connection to one of this party's seats, unless it's in one. `places` is how many
+// Moves a connection to one of this party's seats, unless it's in one. `capacity` is how many
 // connections the server has room for, and waking `cut_off` ends the connection.
-pub fn assign(edit seat: Seat?, party: Party, places: Int, cut_off: tasks.Notify) {
-  if seat is some(held) and held.party == party { return }
-  seat = Seats.reserve(Holder { party, cut_off }, places) else {
+pub fn assign(edit seat: Seat?, party: Party, capacity: Int, cut_off: tasks.Notify) {
+  if seat is some(current) and current.party == party { return }
+  seat = Seats.reserve(Occupant { party, cut_off }, capacity) else {
     fail if party is :strangers { Rejection.sign_in_first } else { Rejection.too_many_sign_ins }
   }
 }
 
 // Ends the connections whose tokens were replaced, but that are stuck on a client who doesn't read.
-// Otherwise they'd keep places that the student may need. It runs until it's canceled.
+// Otherwise they'd take up room that the student may need. It runs until it's canceled.
 pub fn cut_off_old_tokens() {
   loop {
-    stale = Seats.holders().filter(holder => {
-      holder.party is :student(pass) and not database.state().roster.accepts(pass)
+    stale = Seats.occupants().filter(occupant => {
+      occupant.party is :student(pass) and not database.state().roster.accepts(pass)
     })
 
     if tasks.sleep(goodbye_time) is not :woke { return }
-    for holder in stale { holder.cut_off.wake_all() }
+    for occupant in stale { occupant.cut_off.wake_all() }
   }
 }
 
-pub type Holder { party: Party, cut_off: tasks.Notify }
+pub type Occupant { party: Party, cut_off: tasks.Notify }
 
-pub type SeatChart { taken: Map<Int, Holder> = Map(), last_number: Int = 0 }
+pub type SeatChart { taken: Map<Int, Occupant> = Map(), last_number: Int = 0 }
 
-pub fn SeatChart.reserve(edit self, holder: Holder, places: Int) -> Seat? {
-  party = holder.party
-  if not party.has_room(@taken.count((_, other) => other.party == party), places) { return none }
+pub fn SeatChart.reserve(edit self, occupant: Occupant, capacity: Int) -> Seat? {
+  party = occupant.party
+  if not party.has_room(@taken.count((_, other) => other.party == party), capacity) { return none }
   @last_number += 1
-  @taken[@last_number] = holder
+  @taken[@last_number] = occupant
   Seat { number: @last_number, party }
 }
 
 pub fn SeatChart.release(edit self, number: Int) { @taken.swap_remove(number) }
 
-pub fn SeatChart.holders(self) -> List<Holder> { @taken.values() }
+pub fn SeatChart.occupants(self) -> List<Occupant> { @taken.values() }
 
-fn Party.has_room(self, held: Int, places: Int) -> Bool {
+fn Party.has_room(self, taken: Int, capacity: Int) -> Bool {
   match self {
-    :strangers => held < places / 2
+    :strangers => taken < capacity / 2
     :staff => true
-    :student(_) => held < max_per_student
+    :student(_) => taken < max_per_student
   }
 }

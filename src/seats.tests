@@ -4,7 +4,7 @@ const cut_off = tasks.Notify.new()
 
 fn student(name: Name, token: Str = "token") -> Party { :student(Pass(name, token)) }
 
-// Takes seats on a server with 100 places, until the party is refused or has them all.
+// Takes seats on a server with room for 100, until the party is refused or has them all.
 fn take_all(party: Party) -> List<Seat?> {
   var taken = List<Seat?>()
   while taken.size < 100 {
@@ -16,13 +16,13 @@ fn take_all(party: Party) -> List<Seat?> {
   taken
 }
 
-test "each party has its own share, whatever the others hold" {
+test "each party has its own share, whatever the others have" {
   parties: List<Party> = [:strangers, student("ann"), student("ann", "new"), student("bo"), :staff]
   shares = parties.map(party => take_all(party))
   expect shares.map(share => share.size) == [50, 20, 20, 20, 100]
 }
 
-test "a seat is kept until its holder signs in or leaves" {
+test "a seat is kept until its occupant signs in or leaves" {
   var crowd = take_all(:strangers)
   assign(edit crowd[0], :strangers, 100, cut_off)
   expect take_all(:strangers).is_empty()

@@ -49,7 +49,7 @@ fn converse(
     read_request never returned _ or last seats.assign(_, client.party(), _, _) returned _
   }
 
-  places = options.effective_max_connections()
+  capacity = options.effective_max_connections()
   var session = Session.stranger, seat: Seat? = none
   loop {
     line = read_request(edit connection, edit session) catch Rejection(reason) {
@@ -60,7 +60,7 @@ fn converse(
       return connection.send(replies.rejected(reason))
     }
 
-    seats.assign(edit seat, session.party(), places, cut_off) catch reason {
+    seats.assign(edit seat, session.party(), capacity, cut_off) catch reason {
       return connection.send(replies.rejected(reason))
     }
 
