@@ -34,6 +34,8 @@ pub table Rejection | explanation: Str {
   nothing_left      | "that would leave nothing, so use SELL for the whole remnant"
 }
 
+// To a client, a bad length is a bad size. It has a case of its own only because the advice
+// differs, since SELLPART takes one number and not WIDTHxLENGTH.
 pub fn Rejection.code(self) -> Str {
   if self is :bad_length { "bad_size" } else { @name }
 }

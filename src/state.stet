@@ -30,6 +30,8 @@ pub inline fn change<T: Copy + Owned, E: Copy + Owned>(f: saved_state.Edit<State
 
 pub State is saved_state.Stored {
   fn rules(before: State, after: State, edit tx: saved_state.Tx) {
+    // These two are proved, and also checked at each change. That's cheap, since they only look at
+    // the rows that changed.
     remnants_are_fixed = after.stock.last_id >= before.stock.last_id
       and after.stock.for_sale.all_changes(
         before.stock.for_sale,
@@ -47,25 +49,22 @@ pub State is saved_state.Stored {
       tx.keeps_rule("an offer is recorded before the sale, and kept until after it", offers_last)
     proved require kept_offers_last
 
+    // The rest are only proved. They speak of every remnant or every line, so a check would have to
+    // read the whole state at each change.
+
     // Searches go by number, so a remnant must never turn up among those that one has passed.
-    if not tx.skips_proof {
-      proved require after.stock.follows(before.stock)
-      proved require if before.stock.is_numbered() { after.stock.is_numbered() }
-    }
+    proved require after.stock.follows(before.stock)
+    proved require if before.stock.is_numbered() { after.stock.is_numbered() }
 
     // So the rest of a remnant can always take its name and its place.
-    if not tx.skips_proof {
-      proved require if before.stock.is_within_limits() { after.stock.is_within_limits() }
-    }
+    proved require if before.stock.is_within_limits() { after.stock.is_within_limits() }
 
-    if not tx.skips_proof {
-      proved require if before.has_sound_lines() { after.has_sound_lines() }
-      proved require if before.has_sound_lines() { keeps_order(before.holds, after.holds) }
+    proved require if before.has_sound_lines() { after.has_sound_lines() }
+    proved require if before.has_sound_lines() { keeps_order(before.holds, after.holds) }
 
-      // A turn that's over stays over.
-      proved require every key: (Name, Int) {
-        if before.holds.releases.has(key) { after.holds.releases.has(key) }
-      }
+    // A turn that's over stays over.
+    proved require every key: (Name, Int) {
+      if before.holds.releases.has(key) { after.holds.releases.has(key) }
     }
   }
 }

@@ -1,4 +1,4 @@
-// These tests break each rule in `State.rules` on purpose, which the commands never do.
+// These tests break each rule that `State.rules` checks as it runs, which the commands never do.
 import ./roster { Pass }
 import ./samples { plain }
 import ./stock { Remnant }

@@ -79,8 +79,8 @@ spec fn Stock.has_name(self, name: Name) -> Bool {
   any id: Int { @for_sale.row(id) is some(remnant) and remnant.name == name }
 }
 
-// No two remnants for sale have the same name, so staff can safely repeat a request whose reply was
-// lost.
+// No two remnants for sale have the same name, so a request that's repeated after a lost reply is
+// refused while the remnant is for sale. Once it's sold, a repeat puts the cloth on sale again.
 pub fn Stock.publish(edit self, remnant: Remnant) -> RemnantId {
   // A remnant is refused only if its name is taken or 2,000 are for sale, and then nothing changes.
   claim succeeds == (not (old self).has_name(remnant.name) and (old @for_sale).size() < 2_000)
