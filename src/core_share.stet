@@ -10,7 +10,8 @@ import ./name { Name }
 // What a step should take. Longer ones keep others waiting, and shorter ones waste the cores.
 const step_time = 5ms
 
-// Slow items can follow quick ones, so a step of several is given up if it takes this long.
+// A step is sized by the one before it, but slow items can follow quick ones. So a step of several
+// is given up if it takes this long, or it would keep the other students from its core.
 const max_step_time = 100ms
 
 // How far a student may fall behind the others and still catch up. It has to cover a long step, or
@@ -19,7 +20,7 @@ const max_credit = max_step_time
 
 const given_a_core = tasks.Notify.new()
 
-pub shared port CoreShare = Rota { ask, is_running, step_size, record_step, leave }
+pub shared port CoreShare = Rota { ask, is_running, step_size, finish_step, give_up_step, leave }
 
 // However a student's work ends, this is dropped, and that frees their core.
 unique type Visit { student: Name } cleanup CoreShare.leave(student)
@@ -36,16 +37,28 @@ pub fn filter_map<T, R: Copy + Owned>(student: Name, items: [T], f: pure fn(T) -
 
     if not wait_for_core(student) { return none }
     step = items[done..].first_items(CoreShare.step_size(student))
-    time_limit = if step.size > 1 { max_step_time } else { forever }
-    began = Clock.monotonic()
-    outcome = tasks.limit_waits(time_limit, () => cores.compute(() => step.filter_map(f)))
-    count = if outcome is none { 0 } else { step.size }
-    CoreShare.record_step(student, count, Clock.monotonic() - began)
-    if outcome is some(results) { found.append(results) }
-    done += count
+    results =
+      run_step(student, step.size, () => cores.compute(() => step.filter_map(f))) else continue
+    found.append(results)
+    done += step.size
   }
 
   found
+}
+
+// Runs a step of `size` items, and charges the student for its time. Returns none if it's given up.
+// A single item never is for being slow, since it can't be split.
+fn run_step<R>(student: Name, size: Size, work: fn() -> R?) -> R? {
+  began = Clock.monotonic()
+  outcome = tasks.limit_waits(if size > 1 { max_step_time } else { forever }, work)
+  time = Clock.monotonic() - began
+  if outcome is none {
+    CoreShare.give_up_step(student, time)
+  } else {
+    CoreShare.finish_step(student, size, time)
+  }
+
+  outcome
 }
 
 fn wait_for_core(student: Name) -> Bool {
@@ -89,8 +102,8 @@ pub fn Rota.step_size(self, student: Name) -> StepSize {
   (@accounts.get(student) else Account {}).step_size
 }
 
-// `count` is how many items the step finished, which sizes the next.
-pub fn Rota.record_step(edit self, student: Name, count: Size, time: Duration) {
+// The step's `count` of items and its time decide the size of the next.
+pub fn Rota.finish_step(edit self, student: Name, count: Size, time: Duration) {
   edit account = @accounts.get_or_insert(student, Account {})
   account.time_had += time
   account.step_size = if time <= step_time / 2 {
@@ -98,6 +111,13 @@ pub fn Rota.record_step(edit self, student: Name, count: Size, time: Duration) {
   } else {
     max(count / time.micros().ceil_div(step_time.micros()), 1)
   }
+}
+
+// The step's items are tried again, beginning with one by itself.
+pub fn Rota.give_up_step(edit self, student: Name, time: Duration) {
+  edit account = @accounts.get_or_insert(student, Account {})
+  account.time_had += time
+  account.step_size = 1
 }
 
 pub fn Rota.leave(edit self, student: Name) {

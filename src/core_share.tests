@@ -1,4 +1,6 @@
 // Runs classes through a Rota, as `filter_map` does, with work whose time is only counted.
+import sim
+
 type CoreCount = Int where 1 <= it <= 4
 type Micros = Int where 1 <= it <= 50_000
 type Searches = Int where 1 <= it <= 20
@@ -19,7 +21,7 @@ fn run_class(loads: [Load], core_count: Int) -> List<Int> {
       edit progress = class[at]
       if load.arrives_at == now { rota.ask(name_at(at)) }
       if progress.step is some((size, ends_at)) and ends_at == now {
-        rota.record_step(name_at(at), size, 1us * (size * load.item_time))
+        rota.finish_step(name_at(at), size, 1us * (size * load.item_time))
         progress = Progress { done: progress.done + size }
         if progress.done % 16 == 0 { rota.leave(name_at(at)) }
         if progress.done < 16 * load.searches {
@@ -103,4 +105,44 @@ test "students who share a core each get their own results in order, even if one
     expect result == some(items.filter(item => item % 4 == at)) or (at == 0 and result is none)
     expect not CoreShare.is_running(name_at(at))
   }
+}
+
+// Takes the steps that `filter_map` would for items that take these times, and returns the size of
+// each that finishes. Real work takes no time in a test, so this sleeps instead.
+fn sleep_through(student: Name, item_times: [Duration]) -> List<Int> {
+  _visit = Visit { student }
+  var sizes = List<Int>()
+  while sizes.sum() < item_times.size {
+    expect wait_for_core(student)
+    step = item_times[sizes.sum()..].first_items(CoreShare.step_size(student))
+    size = run_step(student, step.size, () => {
+      if step.all(time => tasks.sleep(time) is :woke) { some(step.size) } else { none }
+    })
+
+    sizes.push(size else continue)
+  }
+
+  sizes
+}
+
+test "when slow items follow quick ones, another student waits for at most 100 ms of them"
+    with CoreShare = Rota(1) {
+  sim.set_max_delay(0ms)
+  (sizes, waited) = tasks.all(
+    () => sleep_through("quilter", List.filled(15, 0ms) + List.filled(16, 40ms)),
+    () => {
+      expect tasks.sleep(10ms) is :woke
+      asked_at = Clock.monotonic()
+      expect sleep_through("fay", [0ms]) == [1]
+      Clock.monotonic() - asked_at
+    },
+  )
+
+  // The quick items lead to a step of all 16 slow ones, which would keep the core for 640 ms.
+  expect waited <= 100ms
+  expect sizes == [1, 2, 4, 8] + List.filled(16, 1)
+}
+
+test "a single item is never given up, however slow it is" with CoreShare = Rota(1) {
+  expect sleep_through("quilter", [10s, 10s]) == [1, 1]
 }
