@@ -3,26 +3,10 @@
 import time
 from concurrent.futures import ThreadPoolExecutor, wait
 
-from full_size import Client, enroll, run, subscribe
+from support.broker import Client, close, enroll, publish, run_on_one_server, sell, subscribe
+from support.samples import QUILT, SPECKLED, SPOTTED, TOP, WIDE
 
-QUILT = {f"p{n}": (91 + n % 10, 91 + n // 10, "free") for n in range(100)}
-TOP = {"top": (300, 200, "grain")}
 QUILTER_COUNT = 30
-
-# A quilt almost fits a spotted remnant, so every order is tried. On a speckled one, that takes
-# ten times as long. It does fit a wide one.
-SPOTTED = "1000x1000 plain 20x20@250,250 20x20@500,500 20x20@750,750"
-SPECKLED = "1000x1000 plain " + " ".join(f"1x1@{20 * n},{500 + 10 * (37 * n % 50)}" for n in range(50))
-WIDE = "2000x1000 plain"
-
-
-def publish(staff, name, cloth, count):
-    return [staff.ask(f"PUBLISH {name}-{n} {cloth}")[1] for n in range(count)]
-
-
-def sell(staff, numbers):
-    for number in numbers:
-        staff.ask(f"SELL {number}")
 
 
 def read_through(client, start):
@@ -34,15 +18,9 @@ def read_through(client, start):
     return lines
 
 
-def close(*clients):
-    for client in clients:
-        client.input.close()
-        client.socket.close()
-
-
 def enroll_and_leave(staff, name, pieces, project_count):
     """Returns the line that signs the student in."""
-    student = enroll(staff, name)
+    student = Client(enroll(staff, name))
     for number in range(project_count):
         subscribe(student, f"project-{number}", pieces)
     close(student)
@@ -57,7 +35,7 @@ def headings(lines):
 def a_sale_acknowledged_during_another_connections_search(staff):
     stock = publish(staff, "spotted", SPOTTED, 200)
     [wide] = publish(staff, "wide", WIDE, 1)
-    laptop = enroll(staff, "eve")
+    laptop = Client(enroll(staff, "eve"))
     subscribe(laptop, "quilt", QUILT)
     assert laptop.ask(f"HOLD {wide}")[1] == "1"
 
@@ -78,7 +56,7 @@ def a_sale_acknowledged_during_another_connections_search(staff):
 
 def a_sale_to_a_holder_who_searches_on_ten_connections(staff):
     [wide] = publish(staff, "wide", WIDE, 1)
-    laptop = enroll(staff, "ida")
+    laptop = Client(enroll(staff, "ida"))
     subscribe(laptop, "quilt", QUILT)
     assert laptop.ask(f"HOLD {wide}")[1] == "1"
     close(laptop)
@@ -175,7 +153,7 @@ def a_share_when_slow_remnants_follow_quick_ones(staff):
 
 
 if __name__ == "__main__":
-    run([
+    run_on_one_server([
         a_sale_acknowledged_during_another_connections_search,
         a_sale_to_a_holder_who_searches_on_ten_connections,
         a_turn_in_line_beside_a_class_of_quilters,

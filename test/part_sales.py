@@ -1,6 +1,8 @@
 #!/usr/bin/env python3
 """Runs the built server, and sells part of each remnant in a full stock with the most flaws."""
-from full_size import MAX_REMNANTS, check_offers, enroll, numbers, random_remnant, rng, run, subscribe
+from support.broker import Client, enroll, run_on_one_server, subscribe
+from support.layout_checks import check_offers, numbers
+from support.samples import MAX_REMNANTS, random_remnant, rng
 
 
 def rest_of(remnant, cut):
@@ -17,7 +19,7 @@ def rest_of(remnant, cut):
 def a_part_of_every_remnant_in_a_full_stock(staff):
     remnants = [random_remnant(number) for number in range(MAX_REMNANTS)]
     stock = {staff.ask(f"PUBLISH {remnant}")[1]: remnant for remnant in remnants}
-    student = enroll(staff, "patcher")
+    student = Client(enroll(staff, "patcher"))
     projects = {"patch": {"top": (100, 100, "grain")}}
     lines = subscribe(student, "patch", projects["patch"]) + student.news()
     offers = check_offers(lines, projects, stock)
@@ -36,4 +38,4 @@ def a_part_of_every_remnant_in_a_full_stock(staff):
 
 
 if __name__ == "__main__":
-    run([a_part_of_every_remnant_in_a_full_stock])
+    run_on_one_server([a_part_of_every_remnant_in_a_full_stock])
