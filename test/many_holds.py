@@ -1,96 +1,53 @@
 #!/usr/bin/env python3
 """Runs the built server with a hold on every remnant of a full stock, and with a very long line."""
-import contextlib
 import datetime
-import os
-import socket
-import subprocess
 import time
 from concurrent.futures import ThreadPoolExecutor
 
-PORT = int(os.environ["PORT"])
-STAFF_TOKEN = "a-token-for-the-staff-in-tests"
-MAX_REMNANTS, MAX_LINES = 2000, 5
+from support.broker import STAFF_SIGN_IN, Client, enroll, publish, run_case, running_server
+from support.samples import MAX_REMNANTS
+
+MAX_LINES = 5
 CLASS_SIZE = MAX_REMNANTS // MAX_LINES
-
-
-class Client:
-    def __init__(self, sign_in):
-        self.socket = socket.create_connection(("127.0.0.1", PORT), timeout=120)
-        self.input = self.socket.makefile()
-        self.ask(sign_in)
-
-    def read(self):
-        return self.input.readline().rstrip("\n")
-
-    def ask(self, request):
-        """Returns the lines that come before the reply, and what follows its OK."""
-        self.socket.sendall(f"{request}\n".encode())
-        lines = []
-        while not (line := self.read()).startswith("OK"):
-            assert line and not line.startswith(("ERR", "BYE")), (request, line)
-            lines.append(line)
-        return lines, line[3:]
-
-
-@contextlib.contextmanager
-def running(hold_seconds):
-    """Yields a staff connection, and then kills the server."""
-    server = subprocess.Popen(
-        [os.environ["PROGRAM"], "--listen", f"127.0.0.1:{PORT}", "--hold-seconds", f"{hold_seconds}"],
-        env={**os.environ, "STAFF_TOKENS": f"meg:{STAFF_TOKEN}"},
-        stdout=subprocess.PIPE,
-    )
-    try:
-        assert server.stdout.readline().startswith(b"listening on ")
-        yield Client(f"STAFF {STAFF_TOKEN}")
-    finally:
-        server.kill()
-        server.wait()
 
 
 def lapse_time(line):
     return datetime.datetime.strptime(line.split()[-1], "%Y-%m-%dT%H:%M:%S%z").timestamp()
 
 
-def enroll(staff, name, size):
-    student = Client(f"STUDENT {name} {staff.ask(f'ENROLL {name}')[1]}")
+def student_with_mat(staff, name, size):
+    student = Client(enroll(staff, name))
     student.ask(f"SUBSCRIBE mat top:{size}:grain")
     return student
 
 
-def a_line_of_the_whole_class():
+def a_line_of_the_whole_class(staff):
     names = [f"{at:040}" for at in range(CLASS_SIZE)]
-    with running(hold_seconds=3600) as staff:
-        number = staff.ask("PUBLISH linen 5000x5000 plain")[1]
-        students = [enroll(staff, name, "5000x5000") for name in names]
-        for place, student in enumerate(students, 1):
-            assert student.ask(f"HOLD {number}")[1] == f"{place}"
-        assert [line.split()[2] for line in staff.ask("HOLDS")[0]] == names
+    number = staff.ask("PUBLISH linen 5000x5000 plain")[1]
+    students = [student_with_mat(staff, name, "5000x5000") for name in names]
+    for place, student in enumerate(students, 1):
+        assert student.ask(f"HOLD {number}")[1] == f"{place}"
+    assert [line.split()[2] for line in staff.ask("HOLDS")[0]] == names
 
-        for name, student in zip(names, students):
-            assert student.read().startswith(f"HELD {number} ")
-            staff.ask(f"RELEASE {number} {name}")
-            assert student.read() == f"RELEASED {number}"
-        staff.ask(f"SELL {number}")
+    for name, student in zip(names, students):
+        assert student.read().startswith(f"HELD {number} ")
+        staff.ask(f"RELEASE {number} {name}")
+        assert student.read() == f"RELEASED {number}"
+    staff.ask(f"SELL {number}")
 
 
-def a_hold_on_every_remnant():
+def a_hold_on_every_remnant(staff):
     """Nobody asks, and each student hears of all five lapses within 2 seconds."""
-    with running(hold_seconds=10) as staff:
-        # Each size fits just one student's project.
-        sizes = [f"{at + 1}x{CLASS_SIZE - at}" for at in range(CLASS_SIZE)]
-        numbers = [
-            [staff.ask(f"PUBLISH r{size}-{n} {size} plain")[1] for n in range(MAX_LINES)]
-            for size in sizes
-        ]
-        students = [enroll(staff, f"student-{size}", size) for size in sizes]
-        for student in students:
-            assert student.ask("PING")[0].count("END") == MAX_LINES
+    # Each size fits just one student's project.
+    sizes = [f"{at + 1}x{CLASS_SIZE - at}" for at in range(CLASS_SIZE)]
+    numbers = [publish(staff, f"r{size}", f"{size} plain", MAX_LINES) for size in sizes]
+    students = [student_with_mat(staff, f"student-{size}", size) for size in sizes]
+    for student in students:
+        assert student.news().count("END") == MAX_LINES
 
-        with ThreadPoolExecutor(CLASS_SIZE) as pool:
-            list(pool.map(hold_until_released, students, numbers))
-        assert staff.ask("HOLDS")[0] == []
+    with ThreadPoolExecutor(CLASS_SIZE) as pool:
+        list(pool.map(hold_until_released, students, numbers))
+    assert staff.ask("HOLDS")[0] == []
 
 
 def hold_until_released(student, numbers):
@@ -109,7 +66,7 @@ def hold_until_released(student, numbers):
 
 
 if __name__ == "__main__":
-    for case in [a_line_of_the_whole_class, a_hold_on_every_remnant]:
-        started = time.monotonic()
-        case()
-        print(f"{case.__name__}: {time.monotonic() - started:.1f} s")
+    # They share a data folder, so the second also starts on what a kill left of the first.
+    for case, hold_seconds in [(a_line_of_the_whole_class, 3600), (a_hold_on_every_remnant, 10)]:
+        with running_server("--hold-seconds", f"{hold_seconds}", ends_with_kill=True):
+            run_case(case, Client(STAFF_SIGN_IN))

@@ -1,6 +1,7 @@
 """Starts the built server, and talks to it. The scripts are given PROGRAM and PORT."""
 import contextlib
 import os
+import resource
 import socket
 import subprocess
 import time
@@ -11,18 +12,24 @@ STAFF_SIGN_IN = f"STAFF {STAFF_TOKEN}"
 
 
 @contextlib.contextmanager
-def running_server():
-    """Afterwards, the server has to stop cleanly."""
+def running_server(*options, max_files=None, ends_with_kill=False):
+    """Afterwards, the server has to stop cleanly, unless it's to be killed."""
+
+    def limit_files():
+        resource.setrlimit(resource.RLIMIT_NOFILE, (max_files, max_files))
+
     server = subprocess.Popen(
-        [os.environ["PROGRAM"], "--listen", f"127.0.0.1:{PORT}"],
+        [os.environ["PROGRAM"], "--listen", f"127.0.0.1:{PORT}", *options],
         env={**os.environ, "STAFF_TOKENS": f"meg:{STAFF_TOKEN}"},
         stdout=subprocess.PIPE,
+        preexec_fn=limit_files if max_files else None,
     )
     try:
         assert server.stdout.readline().startswith(b"listening on ")
         yield
-        server.terminate()
-        assert server.wait(20) == 0
+        if not ends_with_kill:
+            server.terminate()
+            assert server.wait(20) == 0
     finally:
         server.kill()
         server.wait()
@@ -85,6 +92,11 @@ def close(*clients):
 def enroll(staff, name):
     """Returns the line that signs the student in."""
     return f"STUDENT {name} {staff.ask(f'ENROLL {name}')[1]}"
+
+
+def reissue(staff, name):
+    """Returns the line that signs the student in with their new token."""
+    return f"STUDENT {name} {staff.ask(f'REISSUE {name}')[1]}"
 
 
 def subscribe(student, project, pieces):
