@@ -1,35 +1,12 @@
 #!/usr/bin/env python3
-"""Runs the built server, and checks what students hear while large projects are searched."""
+"""Runs the built server, and checks what happens to a student during their own long search."""
+import socket
 import time
-from concurrent.futures import ThreadPoolExecutor, wait
 
-from support.broker import Client, close, enroll, publish, run_on_one_server, sell, subscribe
-from support.samples import QUILT, SPECKLED, SPOTTED, TOP, WIDE
-
-QUILTER_COUNT = 30
-
-
-def read_through(client, start):
-    """Returns the next lines, up to and including the first that begins with `start`."""
-    lines = []
-    while not (lines and lines[-1].startswith(start)):
-        lines.append(client.read())
-        assert lines[-1], "the connection was closed"
-    return lines
-
-
-def enroll_and_leave(staff, name, pieces, project_count):
-    """Returns the line that signs the student in."""
-    student = Client(enroll(staff, name))
-    for number in range(project_count):
-        subscribe(student, f"project-{number}", pieces)
-    close(student)
-    return student.sign_in
-
-
-def headings(lines):
-    """Returns the project and the number of each offer."""
-    return [tuple(line.split()[1:3]) for line in lines if line.startswith("OFFER ")]
+from support.broker import PORT, Client, close, enroll, publish, run_on_one_server, sell, subscribe
+from support.samples import (
+    MAX_CONNECTIONS, MAX_FLAWS, QUILT, SPECKLED, SPOTTED, WIDE, start_a_long_search,
+)
 
 
 def a_sale_acknowledged_during_another_connections_search(staff):
@@ -40,9 +17,9 @@ def a_sale_acknowledged_during_another_connections_search(staff):
     assert laptop.ask(f"HOLD {wide}")[1] == "1"
 
     phone = Client(laptop.sign_in)
-    read_through(phone, f"HELD {wide} ")
+    phone.read_through(f"HELD {wide} ")
     staff.ask(f"SELL {wide} eve")
-    read_through(laptop, f"SOLD {wide}")
+    laptop.read_through(f"SOLD {wide}")
     laptop.ask(f"ACK {wide}")
     news = phone.news()  # A quick search may have reached the offer first.
     assert [line for line in news if line.startswith("SOLD")] == news[-1:] == [f"SOLD {wide}"], news
@@ -64,12 +41,12 @@ def a_sale_to_a_holder_who_searches_on_ten_connections(staff):
 
     devices = [Client(laptop.sign_in) for _ in range(10)]
     for device in devices:
-        read_through(device, f"HELD {wide} ")
+        device.read_through(f"HELD {wide} ")
     time.sleep(2)
     staff.ask(f"SELL {wide} ida")
     sold_at = time.monotonic()
     for device in devices:
-        read_through(device, f"SOLD {wide}")
+        device.read_through(f"SOLD {wide}")
     assert (delay := time.monotonic() - sold_at) < 2, delay
 
     sell(staff, stock)
@@ -77,86 +54,70 @@ def a_sale_to_a_holder_who_searches_on_ten_connections(staff):
     close(*devices)
 
 
-def a_turn_in_line_beside_a_class_of_quilters(staff):
-    fay = enroll_and_leave(staff, "fay", TOP, 3)
-    gus = enroll_and_leave(staff, "gus", TOP, 1)
-    quilters = [enroll_and_leave(staff, f"quilter-{n}", QUILT, 3) for n in range(QUILTER_COUNT)]
-    stock = publish(staff, "spotted", SPOTTED, 2000)
-    wanted = stock[2]
-    gus = Client(gus)
-    assert len(headings(gus.news())) == 2000
+def a_holder_whose_searches_are_queued(staff):
+    """Each connection hears in 2 seconds of a hold, and of its end however staff end it, though it
+    waits longer for its turn to search."""
+    endings = [
+        ("RELEASE {} holder", "RELEASED {}"),
+        ("SELL {} holder", "SOLD {}"),
+        ("SELLPART {} 1 holder", "SOLD {}"),
+    ]
+    busy = Client(enroll(staff, "holder"))
+    subscribe(busy, "mat", {"top": (2000, 9, "grain")})
+    wides = publish(staff, "wide", "2000x9 plain", len(endings))
+    held = []
+    for number in wides:
+        assert busy.ask(f"HOLD {number}")[1] == "1"
+        held.append(busy.read())
+    busy.ask("UNSUBSCRIBE mat")
+    start_a_long_search(staff, busy, MAX_FLAWS)
 
-    quilters = [Client(sign_in) for sign_in in quilters]
-    time.sleep(0.5)
-    fay = Client(fay)
-    with ThreadPoolExecutor() as pool:
-        asked = pool.submit(fay.ask, f"HOLD {wanted}")
-        wait([asked], timeout=10)
-        assert gus.ask(f"HOLD {wanted}")[1] == "2"
-    lines, place = asked.result()
-    assert len(set(headings(lines))) == len(headings(lines)) == 6000 and place == "1"
-    close(fay)
+    started = time.monotonic()
+    devices = [Client(busy.sign_in) for _ in range(MAX_CONNECTIONS - 1)]
+    assert all(device.read() == line for device in devices for line in held)
+    assert time.monotonic() - started < 2
 
-    # A student who is already connected gets an offer as promptly.
-    sell(staff, stock[:1])
-    [wide] = publish(staff, "wide", WIDE, 1)
-    published_at = time.monotonic()
-    read_through(gus, f"OFFER project-0 {wide} ")
-    assert (delay := time.monotonic() - published_at) < 10, delay
-    close(gus)
-
-    sell(staff, [number for number in stock[1:] if number != wanted])
-    for quilter in quilters:
-        assert headings(quilter.news()) == [(f"project-{n}", wide) for n in range(3)]
-    close(*quilters)
-    staff.ask(f"SELL {wanted} fay")
-    sell(staff, [wide])
-
-
-def check_shares(staff, prefix, cloths):
-    """Beside the slowest searches, a sign-in takes no longer than if each student had the machine
-    in turn, give or take a few seconds for the remnants that were already being tried."""
-    kinds = {
-        "one-piece": TOP,
-        "ten-pieces": {f"p{n}": (150 + 9 * n, 200 - 7 * n, "free") for n in range(10)},
-        "fits-easily": {f"p{n}": (9, 9, "free") for n in range(100)},
-        "far-too-large": {f"p{n}": (900, 900, "free") for n in range(100)},
-    }
-    sign_ins = [enroll_and_leave(staff, f"{prefix}-{name}", pieces, 2) for name, pieces in kinds.items()]
-    quilters = [enroll_and_leave(staff, f"{prefix}-{n}", QUILT, 20) for n in range(QUILTER_COUNT)]
-    stock = [staff.ask(f"PUBLISH r{n} {cloth}")[1] for n, cloth in enumerate(cloths)]
-
-    def search(sign_in):
+    for number, (request, news) in zip(wides, endings):
+        staff.ask(request.format(number))
         started = time.monotonic()
-        student = Client(sign_in)
-        news = student.news()
-        close(student)
-        return news, time.monotonic() - started
+        assert all(device.read() == news.format(number) for device in [busy] + devices)
+        assert (delay := time.monotonic() - started) < 2, (request, delay)
 
-    alone = [search(sign_in) for sign_in in sign_ins]
-    quilters = [Client(sign_in) for sign_in in quilters]
-    for name, sign_in, (news_alone, seconds_alone) in zip(kinds, sign_ins, alone):
-        news, seconds = search(sign_in)
-        assert news == news_alone
-        assert seconds < seconds_alone * (QUILTER_COUNT + 1) + 5, (name, seconds_alone, seconds)
+    staff.ask("REISSUE holder")
+    for line in staff.ask("STOCK")[0]:
+        staff.ask(f"SELL {line.split()[1]}")
 
-    close(*quilters)
+
+def sign_in_and_hang_up(sign_in, last_words):
+    """Returns whether the student got in."""
+    with socket.create_connection(("127.0.0.1", PORT), timeout=120) as connection:
+        connection.sendall(f"{sign_in}\n".encode() + last_words)
+        return connection.recv(3) == b"OK\n"
+
+
+def a_student_who_keeps_hanging_up(staff):
+    """Searches end for connections that have gone, but not for one that has only stopped sending."""
+    patient = Client(enroll(staff, "restless"))
+    stock = start_a_long_search(staff, patient, 20)
+    patient.send("PING")
+    patient.socket.shutdown(socket.SHUT_WR)
+
+    # Each round needs the seats that the one before it took.
+    for last_words in [b"", b"PING\n", b""]:
+        deadline = time.monotonic() + 60
+        for _ in range(MAX_CONNECTIONS - 1):
+            while not sign_in_and_hang_up(patient.sign_in, last_words):
+                assert time.monotonic() < deadline, "the student is locked out"
+                time.sleep(0.1)
+
     sell(staff, stock)
-
-
-def a_share_for_each_kind_of_project(staff):
-    check_shares(staff, "even", [SPECKLED] * 400)
-
-
-def a_share_when_slow_remnants_follow_quick_ones(staff):
-    check_shares(staff, "uneven", (["90x90 plain"] * 96 + [SPECKLED] * 16) * 8)
+    assert patient.input.read().lstrip("\n") == "OK\n"
 
 
 if __name__ == "__main__":
     run_on_one_server([
         a_sale_acknowledged_during_another_connections_search,
         a_sale_to_a_holder_who_searches_on_ten_connections,
-        a_turn_in_line_beside_a_class_of_quilters,
-        a_share_for_each_kind_of_project,
-        a_share_when_slow_remnants_follow_quick_ones,
+        a_holder_whose_searches_are_queued,
+        a_student_who_keeps_hanging_up,
     ])

@@ -65,6 +65,11 @@ class Client:
     def read(self):
         return self.input.readline().rstrip("\n")
 
+    def read_through(self, start):
+        """Reads up to and including the next line that begins with `start`."""
+        while not (line := self.read()).startswith(start):
+            assert line, "the connection was closed"
+
     def exchange(self, request):
         """Returns the next line, whatever it is."""
         self.send(request)

@@ -1,7 +1,10 @@
 """Projects and cloth. A project maps each piece's name to its width, length and grain."""
 import random
 
+from .broker import publish, subscribe
+
 MAX_REMNANTS, MAX_FLAWS, MAX_PIECES = 2000, 50, 100
+MAX_CONNECTIONS = 20  # for one student
 
 rng = random.Random(1)
 
@@ -38,3 +41,10 @@ def random_pieces(longest):
         )
         for number in range(MAX_PIECES)
     }
+
+
+def start_a_long_search(staff, student, flaw_count):
+    """It finds nothing, and each flaw slows it down. Returns the numbers of its remnants."""
+    for project in range(20):
+        subscribe(student, f"quilt-{project}", QUILT)
+    return publish(staff, "speckled", speckled(flaw_count), 800)
