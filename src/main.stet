@@ -20,6 +20,7 @@ import ./lapses
 import ./offer_book { OfferBook }
 import ./privacy
 import ./projects { Projects }
+import ./replies
 import ./roster { Roster }
 import ./seats
 import ./session { Session }
@@ -51,6 +52,9 @@ claim never uses Session.respond except [talk.converse]
 // A sale can end a hold, so the news of holds is never sent without a look for sales.
 claim never uses Feed.take_hold_news except [Feed.take_urgent_news]
 claim never uses Feed.take_urgent_news except [delivery.send_urgent_news]
+
+// An offer is only written by the function that saves it first.
+claim never uses replies.offer_lines except [delivery.send_offers]
 
 // Packing is the only long work. It always waits for its turn among the student's connections, and
 // is done on the student's share of the cores.
